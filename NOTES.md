@@ -1,0 +1,17 @@
+# Notes
+
+## Open questions
+- **Is a small letter, a space or a missing hyphen a slip?** The spec says that *any* character
+  changed, dropped or added gets a code rejected, so these are rejected too, although they could be
+  read safely.
+- **How long is too long?** The spec gives no number. A code may have up to 10 groups of 4
+  characters, so that it fits on one line of a form. How many choices that is depends on the list.
+- **What is "the same list"?** Here it's the same names, in any order and any letter case.
+
+## Rules that must always hold
+1. A family gets back the ranking that it gave: every school, in the same order, with the same ties.
+2. A code with any one character changed, dropped or added is rejected.
+3. A ranking that names an unknown school, repeats one or is too long is refused with the reason.
+   Nothing is ever trimmed to make it fit, and no other ranking of one school or more is refused.
+4. A code always fits on the form: at most 49 characters, hyphens included.
+5. Decoding never shows a ranking that couldn't have been encoded, such as one with a school twice.
