@@ -1,0 +1,89 @@
+part of code
+
+pub proof fn sealed_code_opens(text: [u8], data_groups: [Int], fingerprint: Int) {
+  require carries(text, data_groups, fingerprint)
+  claim passes_check(text, fingerprint) and data_in(text) == data_groups
+
+  spec groups = data_groups + [check_of(data_groups, fingerprint)]
+  prove every index in 0..data_groups.size { groups[index] == data_groups[index] }
+  prove data_in(text) == data_groups
+  prove groups[data_groups.size] == check_of(data_groups, fingerprint)
+}
+
+pub proof fn slip_fails_check(
+  original: [u8],
+  copied: [u8],
+  at: Int,
+  removed: Int,
+  added: [u8],
+  fingerprint: Int,
+) {
+  require passes_check(original, fingerprint), is_slip(original, copied, at, removed, added)
+  claim not passes_check(copied, fingerprint)
+
+  if added.size > 1 {
+    // No symbol starts like this character.
+    prove copied[at] == added[0]
+    prove not is_well_formed(copied)
+  } else if added.size == 1 and removed == 1 and is_well_formed(copied) {
+    prove every other in 0..original.size { other == at or copied[other] == original[other] }
+    prove copied[at] != original[at]
+    changed_symbol_fails_check(original, copied, at, fingerprint)
+  }
+}
+
+proof fn changed_symbol_fails_check(original: [u8], copied: [u8], at: Int, fingerprint: Int) {
+  require passes_check(original, fingerprint), is_well_formed(copied)
+  require copied.size == original.size, 0 <= at < original.size, copied[at] != original[at]
+  require every other in 0..original.size { other == at or copied[other] == original[other] }
+  claim not passes_check(copied, fingerprint)
+
+  spec changed = at / 5
+  changed_symbol_moves_group(original, copied, at)
+  prove every index in 0..=original.size / 5 {
+    index == changed or spelling.group_at(original, index) == spelling.group_at(copied, index)
+  }
+
+  if changed < original.size / 5 {
+    changed_group_changes_check(data_in(original), data_in(copied), changed, fingerprint)
+  } else {
+    prove data_in(original) == data_in(copied)
+  }
+}
+
+proof fn changed_symbol_moves_group(original: [u8], copied: [u8], at: Int) {
+  require is_well_formed(original), is_well_formed(copied)
+  require copied.size == original.size, 0 <= at < original.size, copied[at] != original[at]
+  require every other in 0..original.size { other == at or copied[other] == original[other] }
+  claim are_near(spelling.group_at(original, at / 5), spelling.group_at(copied, at / 5))
+
+  prove at % 5 != 4
+  prove spelling.digit_at(original, at) != spelling.digit_at(copied, at)
+}
+
+// Two numbers that differ, by less than the modulus.
+spec fn are_near(a: Int, b: Int) -> Bool { a != b and -modulus < a - b < modulus }
+
+proof fn changed_group_changes_check(a: [Int], b: [Int], changed: Int, fingerprint: Int) {
+  require a.size == b.size, 0 <= changed < a.size, are_near(a[changed], b[changed])
+  require every index in 0..a.size { index == changed or a[index] == b[index] }
+  claim check_of(a, fingerprint) != check_of(b, fingerprint)
+  decreases a.size
+
+  spec last = a.size - 1
+  if changed == last {
+    prove a[..last] == b[..last]
+  } else {
+    changed_group_changes_check(a[..last], b[..last], changed, fingerprint)
+  }
+
+  step_keeps_apart(
+    check_of(a[..last], fingerprint) + a[last],
+    check_of(b[..last], fingerprint) + b[last],
+  )
+}
+
+proof fn step_keeps_apart(a: Int, b: Int) {
+  require are_near(a, b)
+  claim (a * group_base).floor_mod(modulus) != (b * group_base).floor_mod(modulus)
+}
