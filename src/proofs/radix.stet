@@ -18,7 +18,7 @@ pub proof fn converted_digits_fit(digits: [Int], from: Int, room: Int, to: Int) 
   small_value_has_few_digits(value_of(digits, from), to, room)
 }
 
-proof fn digits_are_a_numeral(value: Int, base: Int) {
+pub proof fn digits_are_a_numeral(value: Int, base: Int) {
   require base >= 2
   claim is_numeral(digits_of(value, base), base)
   claim (digits_of(value, base).size == 0) == (value <= 0)
