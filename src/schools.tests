@@ -1,0 +1,31 @@
+test "a list may have a byte order mark, Windows line ends, blank lines and stray spaces" {
+  expect Schools.parse("\u{feff}Oak Hill\r\n\r\n  elm\u{a0}\r\nSt Mary's, Kew").names
+    == ["elm", "Oak Hill", "St Mary's, Kew"]
+}
+
+test "a name is found whatever its case, and however its accents were typed" {
+  list = Schools.parse("Oak\nÉcole Verte\n")
+  expect list.find("OAK") == 0
+  expect list.find("e\u{301}cole verte") == 1
+  expect list.find(each("Ecole Verte", "Oa", "Oaks", "")) is none
+}
+
+test "a list's order and case don't matter" {
+  list = Schools.parse(each("Ash\nElm\nOak\n", "oak\nELM\n\nAsh"))
+  expect list.find("Elm") == 1
+  expect list.fingerprint == Schools.parse("Ash\nElm\nOak").fingerprint
+}
+
+test "a school added, removed, renamed or split changes the fingerprint" {
+  other = each("Ash\nElm\nOak\nYew", "Ash\nElm", "Ash\nElm\nOaks", "As\nhElm\nOak")
+  expect Schools.parse(other).fingerprint != Schools.parse("Ash\nElm\nOak").fingerprint
+}
+
+expect Schools.parse(" \n\n") fails :no_schools
+expect Schools.parse("Oak\nE=mc2 Academy") fails :has_tie_mark(2)
+expect Schools.parse("Oak\n\nElm\n oak") fails :listed_twice(1, 4)
+
+test "a name can't hide a character" {
+  hidden = each("\t", "\r", "\u{1b}", "\u{0}", "\u{202e}", "\u{feff}")
+  expect Schools.parse("Oak\nElm{hidden}Park") fails :has_hidden_character(2)
+}
