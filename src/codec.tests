@@ -1,0 +1,88 @@
+import random
+import ./spelling
+
+fn numbered_schools(count: Int) -> Schools {
+  Schools.parse(List.filled_by(count, number => "School {number}").join("\n"))
+}
+
+// Returns `size` different schools of the list, in a random order and with random ties.
+fn random_ranking(list: Schools, size: Int, seed: u64) -> List<Preference> {
+  var rng = random.new(seed), names = copy list.names
+  rng.shuffle(edit names)
+  List.filled_by(size, at => Preference { name: names[at], is_tied: at > 0 and rng.below(2) == 1 })
+}
+
+// A code holds 20 choices from any of these lists.
+type ListSize = Int where 1 <= it <= 200
+type RankingSize = Int where 1 <= it <= 20
+
+test "a ranking comes back whole" (count: ListSize, size: RankingSize, seed: u64) {
+  list = numbered_schools(count)
+  given = random_ranking(list, min(size, count), seed)
+  expect decode(encode(given, list), list) == given
+}
+
+test "names come back as the list spells them" {
+  list = Schools.parse("Ash\nElm\nOak")
+  text = encode(ranking.parse(["OAK = ash"]), list)
+  expect ranking.format(decode(text, list)) == "Oak = Ash\n"
+}
+
+fn is_rejected(text: [u8], list: Schools) -> Bool {
+  _ = decode(text, list) catch _ { return true }
+  false
+}
+
+test "any character changed, dropped or added gets a code rejected" {
+  list = numbered_schools(100)
+  text = encode(random_ranking(list, each(1, 5, 23), 1), list)
+  characters = List.filled_by(128, byte => "{Char(u8(byte))}") + ["É", "Ａ", "‐", "\u{200b}"]
+  for at in 0..=text.size {
+    for added in characters {
+      expect is_rejected(concat([text[..at], added, text[at..]]), list)
+    }
+
+    if at == text.size { break }
+    for changed in characters + [""] {
+      copied = concat([text[..at], changed, text[at + 1..]])
+      expect is_rejected(copied, list) == (copied != text.bytes)
+    }
+  }
+}
+
+test "any two characters swapped get a code rejected" {
+  list = numbered_schools(100)
+  text = encode(random_ranking(list, each(1, 5, 23), 2), list)
+  for later in 0..text.size {
+    for earlier in 0..later {
+      var copied = copy text.bytes
+      copied.swap(earlier, later)
+      expect is_rejected(copied, list) == (copied != text.bytes)
+    }
+  }
+}
+
+test "a code from another list is rejected" {
+  list = numbered_schools(20)
+  text = encode(random_ranking(list, 5, 3), list)
+  expect decode(text, numbered_schools(each(19, 21))) fails code.FailedCheck {}
+}
+
+test "a code with the right check is accepted only if encoding gives it" (
+  groups: List<spelling.Group>,
+  count: ListSize,
+) {
+  list = numbered_schools(count)
+  text = code.seal(groups, list.fingerprint)
+  preferences = decode(text, list) catch NotARanking(_) { return }
+  expect encode(preferences, list) == text
+}
+
+test "a ranking that has no code is refused with the reason" {
+  list = Schools.parse("Ash\nElm\nOak")
+  expect encode(ranking.parse(["Oak", "Yew"]), list) fails UnknownSchool { name: "Yew" }
+  expect encode(ranking.parse(["Oak", "Elm = oak"]), list) fails packing.Refusal.repeated(2)
+
+  long_list = numbered_schools(100)
+  expect encode(random_ranking(long_list, 24, 4), long_list) fails packing.Refusal.too_long(24, 23)
+}
