@@ -55,13 +55,16 @@ fn capacity(school_count: SchoolCount) -> Size {
   claim fits(result, school_count) and not fits(result + 1, school_count)
 
   var size: Size = 0
-  while radix.always_fits(size + 1, choice_base(school_count), max_groups, group_base) {
+  loop {
     invariant fits(size, school_count)
 
-    size += 1
-  }
+    longer = Size.of(size + 1) else panic("a code runs out of room long before this")
+    if not radix.always_fits(longer, choice_base(school_count), max_groups, group_base) {
+      return size
+    }
 
-  size
+    size = longer
+  }
 }
 
 fn refusal(choices: [Choice], school_count: SchoolCount) -> Refusal? {

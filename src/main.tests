@@ -1,0 +1,97 @@
+// These tests run the real main on a simulated machine.
+import server/scenarios { CommandResult, run_command, write_file }
+
+const school_list = "Ashgrove Academy\nElm Park\nOak Hill\nRiverside\nSt Mary's, Kew\n"
+const example = "Oak Hill\nRiverside = Elm Park\nSt Mary's, Kew\n"
+
+fn with_tool(scene: fn()) {
+  scenarios.run(main, autostart: false, files: [("list", school_list)], scene)
+}
+
+fn numbered_lines(count: Int) -> Text {
+  List.filled_by(count, number => "School {number}\n").join("")
+}
+
+fn stopped(exit_code: Int, message: Str) -> CommandResult {
+  CommandResult { exit_code, stderr: "choices: {message}\n" }
+}
+
+fn refused(reason: Str) -> CommandResult { stopped(1, "ranking refused: {reason}") }
+fn rejected(reason: Str) -> CommandResult { stopped(1, "code rejected: {reason}") }
+fn bad_list(reason: Str) -> CommandResult { stopped(2, "can't use the list of schools: {reason}") }
+
+// The codes in these tests were worked out by a separate program. Codes like them are on paper, so
+// they mustn't change.
+test "a ranking becomes a code, and the code becomes the ranking" with scenarios {
+  with_tool(() => {
+    printed = CommandResult { stdout: "2ADV-J5F7\n" }
+    expect run_command(`encode list "oak hill" Riverside="Elm Park" "St Mary's, Kew"`) == printed
+    expect run_command("encode list", input: example) == printed
+    expect run_command("decode list 2ADV-J5F7") == CommandResult { stdout: example }
+  })
+}
+
+test "the longest ranking is encoded, and one more school is refused" with scenarios {
+  with_tool(() => {
+    write_file("long", numbered_lines(100))
+    longest = "24VH-AC5S-F92C-4B2X-T4EX-X2Y9-Z4WR-B22K-34Y9-2EWD"
+    expect run_command("encode long", input: numbered_lines(23))
+      == CommandResult { stdout: "{longest}\n" }
+    expect run_command("decode long {longest}") == CommandResult { stdout: numbered_lines(23) }
+    expect run_command("encode long", input: numbered_lines(24))
+      == refused("it's too long: it names 24 schools, and with this list a code holds at most 23")
+  })
+}
+
+test "a refused ranking gets its reason, and no code" with scenarios {
+  with_tool(() => {
+    expect run_command("encode list Riverside Yew") == refused(`"Yew" isn't in the list of schools`)
+    expect run_command("encode list Riverside 'Elm Park = riverside'")
+      == refused(`"Riverside" is named more than once`)
+    expect run_command("encode list Riverside ''")
+      == refused("a school's name is missing in rank 2")
+    expect run_command("encode list", input: "\n") == refused("it names no school")
+  })
+}
+
+test "a rejected code gets its reason, and no ranking" with scenarios {
+  with_tool(() => {
+    expect run_command("decode list 2AXV-J5F7") == rejected(messages.mismatch)
+    expect run_command("decode list 2ADV-J5F")
+      == rejected("group 2 should have 4 characters, with one hyphen between groups")
+    expect run_command("decode list -2ADV-J5F7")
+      == rejected("group 1 should have 4 characters, with one hyphen between groups")
+    expect run_command("decode list OADV-J5F7") == rejected(
+      "character 1 can't be in a code, which has only capitals, digits and hyphens, "
+        + "and never 0, 1, I, L, O or U"
+    )
+  })
+}
+
+test "the other office's list may be in another order, but must have the same schools"
+    with scenarios {
+  with_tool(() => {
+    write_file("reordered", school_list.lines().reversed().join("\r\n"))
+    expect run_command("decode reordered 2ADV-J5F7") == CommandResult { stdout: example }
+    write_file("renamed", school_list.replace("Oak Hill", "Oak Lane"))
+    expect run_command("decode renamed 2ADV-J5F7") == rejected(messages.mismatch)
+  })
+}
+
+test "a list or an input that can't be used" with scenarios {
+  with_tool(() => {
+    expect run_command("encode x Oak") == bad_list(`"x": no such file or folder`)
+    write_file("x", "")
+    expect run_command("encode x Oak") == bad_list("it names no school")
+    write_file("x", "Oak\nElm\nOAK\n")
+    expect run_command("encode x Oak") == bad_list("lines 1 and 3 name the same school")
+    write_file("x", "Oak\nA=B\n")
+    expect run_command("encode x Oak")
+      == bad_list("line 2 has an =, which is kept for marking ties")
+    write_file("x", "Oak\t12\n")
+    expect run_command("encode x Oak")
+      == bad_list("line 1 has a tab or another invisible character")
+    expect run_command("encode list", input: [0xff])
+      == stopped(2, "can't read the ranking: it isn't UTF-8 text")
+  })
+}

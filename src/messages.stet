@@ -1,0 +1,47 @@
+// What a clerk is told when something is refused.
+import ./codec
+import ./packing
+import ./ranking
+import ./schools { Schools }
+import ./spelling
+
+// The check can't tell these two causes apart.
+pub const mismatch = "it was miscopied, or was made with a different list of schools"
+
+pub fn misspelling(problem: spelling.Misspelling) -> Text {
+  match problem {
+    :foreign_character(position) => "character {position} can't be in a code, "
+      + "which has only capitals, digits and hyphens, and never 0, 1, I, L, O or U"
+    :wrong_size(group) => "group {group} should have 4 characters, with one hyphen between groups"
+  }
+}
+
+pub fn missing_name(problem: ranking.MissingName) -> Text {
+  "a school's name is missing in rank {problem.rank}"
+}
+
+pub fn unknown_school(problem: codec.UnknownSchool) -> Text {
+  "\"{problem.name}\" isn't in the list of schools"
+}
+
+pub fn refusal(problem: packing.Refusal, list: Schools) -> Text {
+  match problem {
+    :empty => "it names no school"
+    :starts_with_tie => "its first school is tied with nothing"
+    :repeated(school) => {
+      name = list.names.get(school) else panic("a repeated school was found in this list")
+      "\"{name}\" is named more than once"
+    }
+    :too_long(size, capacity) => "it's too long: it names {size} schools, "
+      + "and with this list a code holds at most {capacity}"
+  }
+}
+
+pub fn list_error(problem: schools.ListError) -> Text {
+  match problem {
+    :no_schools => "it names no school"
+    :has_tie_mark(line) => "line {line} has an =, which is kept for marking ties"
+    :has_hidden_character(line) => "line {line} has a tab or another invisible character"
+    :listed_twice(first_line, line) => "lines {first_line} and {line} name the same school"
+  }
+}

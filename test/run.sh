@@ -1,0 +1,34 @@
+#!/bin/sh
+# Runs the built program, $PROGRAM, in an empty folder, on inputs far larger than any real one.
+set -eu
+
+# Runs a command, and checks its exit code, its message, and that it printed nothing else.
+expect_failure() {
+  expected_code=$1
+  expected_message=$2
+  shift 2
+  code=0
+  "$@" > out 2> err || code=$?
+  if [ "$code" != "$expected_code" ] || [ -s out ] || ! grep -qF -- "$expected_message" err; then
+    echo "expected exit code $expected_code and '$expected_message', but got $code: $(cat out err)"
+    exit 1
+  fi
+}
+
+seq 100000 | sed 's/^/School /' > schools
+printf 'School 99999\nSchool 7 = School 100000 = School 1\nSchool 512\n' > ranking
+printed=$("$PROGRAM" encode schools < ranking)
+"$PROGRAM" decode schools "$printed" > decoded
+diff ranking decoded
+
+expect_failure 1 'code rejected' "$PROGRAM" decode schools "${printed%?}"
+expect_failure 1 'code rejected' "$PROGRAM" decode schools "$(printf '%s\377' "${printed%?}")"
+expect_failure 1 'code rejected' "$PROGRAM" decode schools "$(yes ZZZZ | head -n 10000 | paste -sd- -)"
+
+cp schools everything
+expect_failure 1 'it names 100000 schools' "$PROGRAM" encode schools < everything
+
+# A code that couldn't be written mustn't look like a success.
+if [ -w /dev/full ]; then
+  expect_failure 3 'the output is incomplete' sh -c '"$PROGRAM" encode schools < ranking > /dev/full'
+fi
