@@ -15,3 +15,15 @@
    Nothing is ever trimmed to make it fit, and no other ranking of one school or more is refused.
 4. A code always fits on the form: at most 49 characters, hyphens included.
 5. Decoding never shows a ranking that couldn't have been encoded, such as one with a school twice.
+
+## Other rules
+- Printed codes must keep their meaning, so the alphabet, the check, the packing and the way that the
+  list is sorted and fingerprinted can't change.
+- Tied schools come back in the order that they were written in, and spelled as the list spells them.
+- Accents and the spaces inside a name count. Spaces around it don't, and nor do blank lines.
+- A blank argument, or an `=` with no school on one side, is refused as a missing name.
+- How many choices fit depends only on the size of the list, and not on which schools are chosen.
+- A list is refused if it's empty, names a school twice, or has a name with an `=`, a tab or another
+  control character.
+- Only the first problem is reported. An unknown school comes before a repeat, and a repeat before
+  the length.

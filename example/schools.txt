@@ -1,0 +1,5 @@
+Ashgrove Academy
+Elm Park
+Oak Hill
+Riverside
+St Mary's, Kew
