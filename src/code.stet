@@ -26,11 +26,7 @@ fn check_group(data_groups: [Group], fingerprint: Fingerprint) -> Group {
   claim result == check_of(data_groups, fingerprint)
 
   var check: Group = fingerprint
-  for at, group in data_groups {
-    invariant check == check_of(data_groups[..at], fingerprint)
-
-    check = (check + group) * group_base % modulus
-  }
+  for group in data_groups { check = (check + group) * group_base % modulus }
 
   check
 }

@@ -37,9 +37,7 @@ fn look_up(preferences: [Preference], list: Schools) -> List<Choice> {
   claim if fails unknown { not is_listed(unknown.name, list) }
 
   var choices = List<Choice>()
-  for at, preference in preferences {
-    invariant stands_for(choices, preferences[..at], list)
-
+  for preference in preferences {
     school = list.find(preference.name) else fail UnknownSchool { name: preference.name }
     choices.push(Choice { school, is_tied: preference.is_tied })
   }

@@ -56,8 +56,6 @@ fn capacity(school_count: SchoolCount) -> Size {
 
   var size: Size = 0
   loop {
-    invariant fits(size, school_count)
-
     longer = Size.of(size + 1) else panic("a code runs out of room long before this")
     if not radix.always_fits(longer, choice_base(school_count), max_groups, group_base) {
       return size
@@ -110,10 +108,6 @@ fn find_repeat(choices: [Choice]) -> Size? {
       seen.has(school) == any i in 0..at { choices[i].school == school }
     }
 
-    invariant every later in 0..at {
-      every earlier in 0..later { choices[earlier].school != choices[later].school }
-    }
-
     if not seen.add(choice.school) { return choice.school }
   }
 
@@ -131,7 +125,6 @@ pub fn pack(choices: [Choice], school_count: SchoolCount) -> List<Group> {
 
   if refusal(choices, school_count) is some(reason) { fail reason }
   digits = choices.map(choice => 2 * choice.school + if choice.is_tied { 2 } else { 1 })
-  prove digits == choices.map(choice => digit_for(choice))
   proof radix.converted_digits_fit(digits, choice_base(school_count), max_groups, group_base)
   radix.convert(digits, choice_base(school_count), group_base).map(group => Group(group))
 }

@@ -45,9 +45,7 @@ fn from_digits(digits: [Int], base: Base) -> Nat {
   claim result.value() == value_of(digits, base)
 
   var number = Nat.zero()
-  for at, digit in digits {
-    invariant number.value() == value_of(digits[..at], base)
-
+  for digit in digits {
     number = number.mul(Nat.from_u64(u64(base))).add(Nat.from_u64(u64(digit)))
   }
 
@@ -75,6 +73,5 @@ pub fn always_fits(size: Size, from: Base, room: Size, to: Base) -> Bool {
   claim result == (from.power(size) <= to.power(room))
 
   proof powers_agree(from, size)
-  proof powers_agree(to, room)
   Nat.from_u64(u64(from)).pow(size).compare(Nat.from_u64(u64(to)).pow(room)) <= 0
 }

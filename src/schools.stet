@@ -30,8 +30,6 @@ spec fn indexes(positions: Map<Text, Size>, names: [Text]) -> Bool {
 pub fn Schools.parse(text: Str) -> Schools {
   var names = List<Text>(), positions = Map<Text, Size>()
   for entry in sorted_entries(text) {
-    invariant indexes(positions, names)
-
     key = name_key(entry.name)
     if positions.has(key) { panic("names that are listed twice were refused") }
     positions[key] = names.size

@@ -4,10 +4,7 @@ pub proof fn sealed_code_opens(text: [u8], data_groups: [Int], fingerprint: Int)
   require carries(text, data_groups, fingerprint)
   claim passes_check(text, fingerprint) and data_in(text) == data_groups
 
-  spec groups = data_groups + [check_of(data_groups, fingerprint)]
-  prove every index in 0..data_groups.size { groups[index] == data_groups[index] }
   prove data_in(text) == data_groups
-  prove groups[data_groups.size] == check_of(data_groups, fingerprint)
 }
 
 pub proof fn slip_fails_check(
@@ -24,10 +21,7 @@ pub proof fn slip_fails_check(
   if added.size > 1 {
     // No symbol starts like this character.
     prove copied[at] == added[0]
-    prove not is_well_formed(copied)
   } else if added.size == 1 and removed == 1 and is_well_formed(copied) {
-    prove every other in 0..original.size { other == at or copied[other] == original[other] }
-    prove copied[at] != original[at]
     changed_symbol_fails_check(original, copied, at, fingerprint)
   }
 }
@@ -56,9 +50,6 @@ proof fn changed_symbol_moves_group(original: [u8], copied: [u8], at: Int) {
   require copied.size == original.size, 0 <= at < original.size, copied[at] != original[at]
   require every other in 0..original.size { other == at or copied[other] == original[other] }
   claim are_near(spelling.group_at(original, at / 5), spelling.group_at(copied, at / 5))
-
-  prove at % 5 != 4
-  prove spelling.digit_at(original, at) != spelling.digit_at(copied, at)
 }
 
 // Two numbers that differ, by less than the modulus.
@@ -71,18 +62,18 @@ proof fn changed_group_changes_check(a: [Int], b: [Int], changed: Int, fingerpri
   decreases a.size
 
   spec last = a.size - 1
-  if changed == last {
-    prove a[..last] == b[..last]
-  } else {
+  if changed < last {
     changed_group_changes_check(a[..last], b[..last], changed, fingerprint)
   }
 
+  // The two sums differ, either in the last group or in the check before it.
   step_keeps_apart(
     check_of(a[..last], fingerprint) + a[last],
     check_of(b[..last], fingerprint) + b[last],
   )
 }
 
+// This holds because the modulus has no factor in common with the base.
 proof fn step_keeps_apart(a: Int, b: Int) {
   require are_near(a, b)
   claim (a * group_base).floor_mod(modulus) != (b * group_base).floor_mod(modulus)

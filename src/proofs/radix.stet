@@ -4,7 +4,6 @@ pub proof fn converts_back(digits: [Int], from: Int, to: Int) {
   require from >= 2, to >= 2, is_numeral(digits, from)
   claim converted(converted(digits, from, to), to, from) == digits
 
-  value_is_bounded(digits, from)
   digits_have_the_value(value_of(digits, from), to)
   value_has_the_digits(digits, from)
 }
@@ -44,7 +43,6 @@ proof fn value_has_the_digits(digits: [Int], base: Int) {
   if digits.last() is some(last) {
     spec front = digits[..digits.size - 1]
     value_has_the_digits(front, base)
-    index_splits(value_of(front, base), last, base)
   }
 }
 
@@ -61,10 +59,7 @@ proof fn small_value_has_few_digits(value: Int, base: Int, room: Int) {
   claim digits_of(value, base).size <= room
   decreases room
 
-  if value > 0 and room > 0 {
-    quotient_bound(value, base, base.power(room - 1))
-    small_value_has_few_digits(value / base, base, room - 1)
-  }
+  if value > 0 and room > 0 { small_value_has_few_digits(value / base, base, room - 1) }
 }
 
 proof fn powers_agree(base: Int, exponent: Int) {
