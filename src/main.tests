@@ -1,4 +1,5 @@
 // These tests run the real main on a simulated machine.
+import unicode
 import server/scenarios { CommandResult, run_command, write_file }
 
 const school_list = "Ashgrove Academy\nElm Park\nOak Hill\nRiverside\nSt Mary's, Kew\n"
@@ -28,6 +29,42 @@ test "a ranking becomes a code, and the code becomes the ranking" with scenarios
     expect run_command(`encode list "oak hill" Riverside="Elm Park" "St Mary's, Kew"`) == printed
     expect run_command("encode list", input: example) == printed
     expect run_command("decode list 2ADV-J5F7") == CommandResult { stdout: example }
+  })
+}
+
+// These were worked out by a separate program too. Each list has names that another way of folding
+// case, composing accents or sorting would merge, reorder or fingerprint differently.
+data PrintedCode { ranks: Text, code: Text }
+
+const codes_beyond_ascii: List<PrintedCode> = [
+  PrintedCode {
+    ranks: "Ecole Verte\nÉcole Verte = Åsa skola\nZénith\nTrường Việt\n",
+    code: "32QJ-NMNM",
+  },
+  PrintedCode {
+    ranks: "Grosz Schule\nGroße Schule = WEIẞE ROSE\nGrost Schule\n",
+    code: "268Q-9JM8",
+  },
+  PrintedCode { ranks: "ΟΔΟΣ\nΣχολή Αθηνάς = Ёлка\nШкола № 5\n", code: "236Z-EC5E" },
+  PrintedCode { ranks: "IŞIK\nIşık = Ipek\nİpek\n", code: "24X9-THV6" },
+  PrintedCode { ranks: "서울고\n東京学園 = विद्यालय\nمدرسة النور\n", code: "286V-6T73" },
+  PrintedCode {
+    ranks: "Oak\nＯａｋ = Oak\u{a0}Hill\n𠮷田\nOak Hill\nﬁeld\n",
+    code: "2223-QGXN-Q6P2",
+  },
+]
+
+test "codes keep their meaning with accents, ß and other scripts, however the list was typed"
+    with scenarios {
+  with_tool(() => {
+    for printed in codes_beyond_ascii {
+      for ranks in [printed.ranks, unicode.nfd(printed.ranks), unicode.lower(printed.ranks)] {
+        write_file("names", ranks.replace(" = ", "\n"))
+        expect run_command("encode names", input: printed.ranks)
+          == CommandResult { stdout: "{printed.code}\n" }
+        expect run_command("decode names {printed.code}") == CommandResult { stdout: ranks }
+      }
+    }
   })
 }
 

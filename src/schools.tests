@@ -29,3 +29,15 @@ test "a name can't hide a character" {
   hidden = each("\t", "\r", "\u{1b}", "\u{0}", "\u{202e}", "\u{feff}")
   expect Schools.parse("Oak\nElm{hidden}Park") fails :has_hidden_character(2)
 }
+
+// A name's key decides its place in the list and goes into the fingerprint, and it comes from the
+// standard library's Unicode tables. If a new toolchain fails this test, find the characters whose
+// keys changed: a code made from a list that has one of them would now be rejected.
+//
+// A separate program worked these sums out from Unicode 14, with the 55 capitals added up to 17.
+test "no character's key has changed" {
+  (plane, sum) = each((0, 0x1ad85064), (1, 0xed67073e), (2, 0x712a04cb))
+  characters =
+    List.filled_by(0x10000, at => u32(plane * 0x10000 + at)).filter_map(at => Char.of(at))
+  expect crc.crc32(0, characters.map(character => name_key("{character}")).join("\n")) == sum
+}
