@@ -25,5 +25,5 @@
 - How many choices fit depends only on the size of the list, and not on which schools are chosen.
 - A list is refused if it's empty, names a school twice, or has a name with an `=`, a tab or another
   control character.
-- Only the first problem is reported. An unknown school comes before a repeat, and a repeat before
-  the length.
+- Only the first problem is reported. The order is a list that can't be used, a missing name, an
+  unknown school, a repeat and then the length. Of two of a kind, it's the one that's met first.

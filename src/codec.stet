@@ -31,10 +31,22 @@ spec fn is_listed(name: Str, list: Schools) -> Bool {
   any at in 0..list.names.size { name_key(list.names[at]) == name_key(name) }
 }
 
+spec fn are_listed(preferences: [Preference], list: Schools) -> Bool {
+  every preference in preferences { is_listed(preference.name, list) }
+}
+
+spec fn are_different(preferences: [Preference]) -> Bool {
+  every later in 0..preferences.size {
+    every earlier in 0..later {
+      name_key(preferences[earlier].name) != name_key(preferences[later].name)
+    }
+  }
+}
+
 fn look_up(preferences: [Preference], list: Schools) -> List<Choice> {
-  claim succeeds == every preference in preferences { is_listed(preference.name, list) }
+  claim succeeds == are_listed(preferences, list)
   claim if succeeds { stands_for(result, preferences, list) }
-  claim if fails unknown { not is_listed(unknown.name, list) }
+  claim if fails unknown { is_first_unknown(unknown.name, preferences, list) }
 
   var choices = List<Choice>()
   for preference in preferences {
@@ -52,6 +64,13 @@ pub fn encode(preferences: [Preference], list: Schools) -> Text {
   }
 
   claim succeeds == is_acceptable(preferences, list)
+
+  // The reason is true, and an unknown school comes before a repeat, and a repeat before the
+  // length.
+  claim if fails UnknownSchool(unknown) { is_first_unknown(unknown.name, preferences, list) }
+  claim if fails packing.Refusal(reason) {
+    are_listed(preferences, list) and is_true_of(reason, preferences, list)
+  }
 
   choices = look_up(preferences, list)
   code.seal(packing.pack(choices, list.names.size), list.fingerprint)
@@ -78,13 +97,42 @@ pub fn decode(text: [u8], list: Schools) -> List<Preference> {
 pub spec fn is_acceptable(preferences: [Preference], list: Schools) -> Bool {
   preferences.size > 0
     and not preferences[0].is_tied
-    and (every preference in preferences { is_listed(preference.name, list) })
-    and (every later in 0..preferences.size {
-      every earlier in 0..later {
-        name_key(preferences[earlier].name) != name_key(preferences[later].name)
-      }
-    })
+    and are_listed(preferences, list)
+    and are_different(preferences)
     and packing.fits(preferences.size, list.names.size)
+}
+
+// Whether `name` is the ranking's first school that isn't listed, spelled as it was written.
+spec fn is_first_unknown(name: Str, preferences: [Preference], list: Schools) -> Bool {
+  any at in 0..preferences.size {
+    preferences[at].name == name
+      and not is_listed(name, list)
+      and are_listed(preferences[..at], list)
+  }
+}
+
+// Whether `school` is the first one that the ranking names for a second time.
+spec fn is_first_repeat(school: Int, preferences: [Preference], list: Schools) -> Bool {
+  0 <= school < list.names.size and any later in 0..preferences.size {
+    name_key(preferences[later].name) == name_key(list.names[school])
+      and are_different(preferences[..later])
+      and any earlier in 0..later {
+        name_key(preferences[earlier].name) == name_key(list.names[school])
+      }
+  }
+}
+
+spec fn is_true_of(reason: packing.Refusal, preferences: [Preference], list: Schools) -> Bool {
+  match reason {
+    :empty => preferences.size == 0
+    :starts_with_tie => preferences.size > 0 and preferences[0].is_tied
+    :repeated(school) => is_first_repeat(school, preferences, list)
+    :too_long(size, most) => are_different(preferences)
+      and size == preferences.size
+      and size > most
+      and packing.fits(most, list.names.size)
+      and not packing.fits(most + 1, list.names.size)
+  }
 }
 
 // A family gets back every school, in the same order and with the same ties.

@@ -91,6 +91,23 @@ test "a refused ranking gets its reason, and no code" with scenarios {
   })
 }
 
+test "only the first problem is reported" with scenarios {
+  with_tool(() => {
+    write_file("long", numbered_lines(100))
+    too_long = numbered_lines(24)
+    repeats = too_long + "school 9\nSchool 2\n"
+    unknown = repeats + "yew\nAsh\n"
+    missing = unknown + "\nSchool 50 =\n=\n"
+    expect run_command("encode long", input: repeats)
+      == refused(`"School 9" is named more than once`)
+    expect run_command("encode long", input: unknown)
+      == refused(`"yew" isn't in the list of schools`)
+    expect run_command("encode long", input: missing)
+      == refused("a school's name is missing in rank 29")
+    expect run_command("encode x", input: missing) == bad_list(`"x": no such file or folder`)
+  })
+}
+
 test "a rejected code gets its reason, and no ranking" with scenarios {
   with_tool(() => {
     expect run_command("decode list 2AXV-J5F7") == rejected(messages.mismatch)

@@ -79,28 +79,31 @@ fn refusal(choices: [Choice], school_count: SchoolCount) -> Refusal? {
   none
 }
 
+// Whether `reason` is true of these choices. A repeat is reported before the length.
 pub spec fn applies(reason: Refusal, choices: [Choice], school_count: Int) -> Bool {
   match reason {
     :empty => choices.size == 0
     :starts_with_tie => choices.size > 0 and choices[0].is_tied
-    :repeated(school) => is_repeated(choices, school)
-    :too_long(size, most) => size == choices.size
+    :repeated(school) => is_first_repeat(choices, school)
+    :too_long(size, most) => not has_repeat(choices)
+      and size == choices.size
       and size > most
       and fits(most, school_count)
       and not fits(most + 1, school_count)
   }
 }
 
-pub spec fn is_repeated(choices: [Choice], school: Int) -> Bool {
+pub spec fn is_first_repeat(choices: [Choice], school: Int) -> Bool {
   any later in 0..choices.size {
     choices[later].school == school
+      and not has_repeat(choices[..later])
       and any earlier in 0..later { choices[earlier].school == school }
   }
 }
 
 fn find_repeat(choices: [Choice]) -> Size? {
   claim (result is not none) == has_repeat(choices)
-  claim if result is some(school) { is_repeated(choices, school) }
+  claim if result is some(school) { is_first_repeat(choices, school) }
 
   var seen = Set<Size>()
   for at, choice in choices {
