@@ -3,6 +3,8 @@ import crc
 import unicode { name_key }
 import ./code { Fingerprint }
 
+part proofs/schools
+
 // Joins tied schools in a written ranking, so no name may have one.
 pub const tie_mark: Ascii = '='
 
@@ -14,6 +16,7 @@ pub type Schools {
 }
   claim @names.size > 0
   claim indexes(@positions, @names)
+  claim every name in @names { is_name(name) }
 
 pub type ListError =
   | no_schools
@@ -26,12 +29,61 @@ spec fn indexes(positions: Map<Text, Size>, names: [Text]) -> Bool {
     and every key, at in positions { at < names.size and name_key(names[at]) == key }
 }
 
+// Whether a ranking can hold this name, with no part of it taken for a tie, a new rank or padding.
+pub spec fn is_name(name: Str) -> Bool {
+  name.size > 0
+    and unicode.trim(name) == name
+    and not name.has('=')
+    and not name.has('\n')
+    and not name.starts_with("\u{feff}")
+}
+
+spec fn names_in(lines: [Str]) -> List<Str> {
+  lines.map(line => unicode.trim(line)).filter(name => name.size > 0)
+}
+
+spec fn name_same_school(line: Str, other: Str) -> Bool {
+  unicode.trim(line).size > 0
+    and unicode.trim(other).size > 0
+    and name_key(unicode.trim(line)) == name_key(unicode.trim(other))
+}
+
+spec fn are_usable(lines: [Str]) -> Bool {
+  every at in 0..lines.size {
+    not unicode.trim(lines[at]).has('=')
+      and not unicode.trim(lines[at]).chars.any(character => is_hidden(character))
+      and every earlier in 0..at { not name_same_school(lines[earlier], lines[at]) }
+  }
+}
+
+// Lines are counted from 1, and blank ones count.
+spec fn is_first_problem(problem: ListError, lines: [Str]) -> Bool {
+  match problem {
+    :no_schools => names_in(lines).size == 0
+    :has_tie_mark(line) => 1 <= line <= lines.size
+      and are_usable(lines[..line - 1])
+      and unicode.trim(lines[line - 1]).has('=')
+    :has_hidden_character(line) => 1 <= line <= lines.size
+      and are_usable(lines[..line - 1])
+      and unicode.trim(lines[line - 1]).chars.any(character => is_hidden(character))
+    :listed_twice(first_line, line) => 1 <= first_line < line <= lines.size
+      and are_usable(lines[..line - 1])
+      and name_same_school(lines[first_line - 1], lines[line - 1])
+  }
+}
+
 // Reads a name from each line that isn't blank.
 pub fn Schools.parse(text: Str) -> Schools {
+  claim succeeds == (are_usable(text.lines()) and names_in(text.lines()).size > 0)
+  claim if succeeds { is_permutation(result.names, names_in(text.lines())) }
+  claim if fails problem { is_first_problem(problem, text.lines()) }
+
   var names = List<Text>(), positions = Map<Text, Size>()
-  for entry in sorted_entries(text) {
+  entries = sorted_entries(text)
+  for at, entry in entries {
+    invariant names == entries[..at].map(done => done.name)
+
     key = name_key(entry.name)
-    if positions.has(key) { panic("names that are listed twice were refused") }
     positions[key] = names.size
     names.push(entry.name)
   }
@@ -43,8 +95,25 @@ pub fn Schools.parse(text: Str) -> Schools {
 type Entry { name: Text, key: Text }
 
 fn sorted_entries(text: Str) -> List<Entry> {
+  claim succeeds == are_usable(text.lines())
+  claim if succeeds {
+    is_permutation(result.map(entry => entry.name), names_in(text.lines()))
+      and are_sound(result)
+      and every later in 0..result.size {
+        every earlier in 0..later { result[earlier].key < result[later].key }
+      }
+  }
+
+  claim if fails problem { is_first_problem(problem, text.lines()) }
+
   var entries = List<Entry>(), first_lines = Map<Text, Int>()
-  for index, written in text.lines() {
+  lines = text.lines()
+  for index, written in lines {
+    invariant are_usable(lines[..index])
+    invariant entries.map(entry => entry.name) == names_in(lines[..index])
+    invariant are_sound(entries) and every entry in entries { first_lines.has(entry.key) }
+    invariant locates_keys(first_lines, lines, index)
+
     line = index + 1
     name = unicode.trim(written)
     if name.is_empty() { continue }
@@ -61,7 +130,15 @@ fn sorted_entries(text: Str) -> List<Entry> {
 }
 
 // A byte order mark gets into the middle of a list when two files are joined.
-fn is_hidden(character: Char) -> Bool { character.is_unsafe_to_print() or character == '\u{feff}' }
+fn is_hidden(character: Char) -> Bool {
+  // The standard library mustn't add to these unnoticed: a list that it refused would lose its
+  // codes.
+  claim result
+    == (Int(character) is 0..=0x1f | 0x7f..=0x9f | 0x61c | 0x200e..=0x200f | 0x2028..=0x202e
+      | 0x2066..=0x2069 | 0xfeff | 0x10fe80..=0x10feff)
+
+  character.is_unsafe_to_print() or character == '\u{feff}'
+}
 
 // Printed codes depend on this, and on the order of the keys.
 fn fingerprint_of(keys: [Text]) -> Fingerprint { Int(crc.crc32(0, keys.join("\n"))) % code.modulus }

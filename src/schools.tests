@@ -1,3 +1,5 @@
+import ./samples { OddName, Space }
+
 test "a list may have a byte order mark, Windows line ends, blank lines and stray spaces" {
   expect Schools.parse("\u{feff}Oak Hill\r\n\r\n  elm\u{a0}\r\nSt Mary's, Kew").names
     == ["elm", "Oak Hill", "St Mary's, Kew"]
@@ -14,6 +16,20 @@ test "a list's order and case don't matter" {
   list = Schools.parse(each("Ash\nElm\nOak\n", "oak\nELM\n\nAsh"))
   expect list.find("Elm") == 1
   expect list.fingerprint == Schools.parse("Ash\nElm\nOak").fingerprint
+}
+
+test "every school is listed once, whatever the names and spacing" (
+  first: OddName,
+  others: List<OddName>,
+  padding: Space,
+) {
+  names = ([first] + others).map(name => name.text())
+  text = names.map(name => "{padding.text}{name}{padding.text}").join("\n")
+  if Set.of(names.map(name => name_key(name))).size < names.size {
+    expect Schools.parse(text) fails :listed_twice(_, _)
+  } else {
+    expect Schools.parse(text).names == names.sorted_by(name => name_key(name))
+  }
 }
 
 test "a school added, removed, renamed or split changes the fingerprint" {
