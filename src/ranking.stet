@@ -1,6 +1,8 @@
 // How a ranking is written: one rank after another, best first, with = between tied schools.
 import unicode
-import ./schools { tie_mark }
+import ./schools { is_name, tie_mark }
+
+part proofs/ranking
 
 // `is_tied` means that this school is tied with the one before it.
 pub data Preference { name: Text, is_tied: Bool }
@@ -91,10 +93,33 @@ pub fn parse_lines(text: Str) -> List<Preference> {
   parse(text.lines().filter(line => not trim(line).is_empty()))
 }
 
+// The text of each rank. A tied school joins the rank before it, and any other starts a new one.
+pub spec fn printed_ranks(preferences: [Preference]) -> List<List<u8>> {
+  claim (result.size == 0) == (preferences.size == 0)
+
+  last = preferences.last() else return []
+  ranks = printed_ranks(preferences[..preferences.size - 1])
+  if last.is_tied and ranks.size > 0 {
+    ranks[..ranks.size - 1] + [ranks[ranks.size - 1] + " = " + last.name.bytes]
+  } else {
+    ranks + [last.name.bytes]
+  }
+}
+
+pub spec fn is_printable(preferences: [Preference]) -> Bool {
+  preferences.size > 0
+    and not preferences[0].is_tied
+    and every preference in preferences { is_name(preference.name) }
+}
+
 // Writes a rank on each line, in the form that `parse_lines` reads.
 pub fn format(preferences: [Preference]) -> Text {
+  claim result == printed_ranks(preferences).join("\n") + "\n"
+
   var text = ""
   for at, preference in preferences {
+    invariant text == printed_ranks(preferences[..at]).join("\n")
+
     if at > 0 {
       text.add(if preference.is_tied { " = " } else { "\n" })
     }
@@ -103,4 +128,19 @@ pub fn format(preferences: [Preference]) -> Text {
   }
 
   text + "\n"
+}
+
+// What's printed reads back as the same schools, in the same order and with the same ties.
+pub proof fn printed_ranking_reads_back(preferences: [Preference]) {
+  claim if is_printable(preferences) and format(preferences) returns text {
+    are_complete(ranks_in(text)) and says(ranks_in(text), preferences)
+  }
+
+  if is_printable(preferences) and format(preferences) returns text {
+    printed_ranks_say(preferences)
+    joined_lines_split(printed_ranks(preferences))
+    first_rank_starts_text(preferences)
+    prove text.lines() == printed_ranks(preferences)
+    prove ranks_in(text) == printed_ranks(preferences)
+  }
 }

@@ -35,6 +35,10 @@ test "every school and tie is read, whatever the names and spacing" (
   }
 }
 
+test "a ranking of awkward names reads back as it was written" (typed: List<Typed>) {
+  expect parse_lines(format(meant_by(typed))) == meant_by(typed)
+}
+
 test "a ranking reads back as it was written" (later: List<(u8, Bool)>) {
   preferences = [Preference { name: "École Verte", is_tied: false }]
     + later.map(((number, is_tied)) => Preference { name: "School {number}", is_tied })
