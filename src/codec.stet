@@ -4,7 +4,9 @@ import unicode { name_key }
 import ./code
 import ./packing { Choice }
 import ./ranking { Preference }
-import ./schools { Schools }
+import ./schools { Schools, is_listed }
+
+part proofs/codec
 
 pub const max_code_size = 49
 
@@ -25,10 +27,6 @@ spec fn stands_for(choices: [Choice], preferences: [Preference], list: Schools) 
 spec fn is_code_of(text: [u8], choices: [Choice], list: Schools) -> Bool {
   packing.is_ranking(choices, list.names.size)
     and code.carries(text, packing.packed(choices, list.names.size), list.fingerprint)
-}
-
-spec fn is_listed(name: Str, list: Schools) -> Bool {
-  any at in 0..list.names.size { name_key(list.names[at]) == name_key(name) }
 }
 
 spec fn are_listed(preferences: [Preference], list: Schools) -> Bool {
@@ -80,6 +78,10 @@ pub fn encode(preferences: [Preference], list: Schools) -> Text {
 pub fn decode(text: [u8], list: Schools) -> List<Preference> {
   claim if succeeds { code.passes_check(text, list.fingerprint) }
   claim if succeeds { is_acceptable(result, list) }
+  claim if succeeds {
+    every preference in result { list.names.has(preference.name) }
+  }
+
   claim every wanted: [Choice] {
     if is_code_of(text, wanted, list) { succeeds and stands_for(wanted, result, list) }
   } by {
@@ -135,33 +137,66 @@ spec fn is_true_of(reason: packing.Refusal, preferences: [Preference], list: Sch
   }
 }
 
-// A family gets back every school, in the same order and with the same ties.
-pub proof fn ranking_comes_back(given: [Preference], list: Schools) {
-  claim if encode(given, list) returns text { not (decode(text, list) fails _) }
-  claim if encode(given, list) returns text and decode(text, list) returns back {
-    back.size == given.size and every at in 0..given.size {
-      name_key(back[at].name) == name_key(given[at].name) and back[at].is_tied == given[at].is_tied
-    }
-  }
-
-  if encode(given, list) returns text and look_up(given, list) returns choices {
-    prove is_code_of(text, choices, list)
+spec fn is_same_ranking(back: [Preference], given: [Preference]) -> Bool {
+  back.size == given.size and every at in 0..given.size {
+    name_key(back[at].name) == name_key(given[at].name) and back[at].is_tied == given[at].is_tied
   }
 }
 
-// A code with one character changed, dropped or added is rejected.
+// A family gets back every school, in the same order and with the same ties, at any office that has
+// the same list.
+pub proof fn ranking_comes_back(given: [Preference], list: Schools, other: Schools) {
+  require schools.are_same(list, other)
+  claim if encode(given, list) returns text { not (decode(text, other) fails _) }
+  claim if encode(given, list) returns text and decode(text, other) returns back {
+    is_same_ranking(back, given)
+  }
+
+  schools.same_lists_agree(list, other)
+  if encode(given, list) returns text and look_up(given, list) returns choices {
+    prove is_code_of(text, choices, other)
+    prove stands_for(choices, given, other)
+    code_decodes(text, choices, given, other)
+  }
+}
+
+// The same, from the text that one office types to the text that the other prints.
+pub proof fn typed_ranking_comes_back(typed: Str, list: Schools, other: Schools) {
+  require schools.are_same(list, other)
+  claim if ranking.parse_lines(typed) returns given
+      and encode(given, list) returns text
+      and decode(text, other) returns back
+      and ranking.format(back) returns printed {
+    ranking.says(ranking.ranks_in(typed), given)
+      and ranking.says(ranking.ranks_in(printed), back)
+      and is_same_ranking(back, given)
+  }
+
+  if ranking.parse_lines(typed) returns given
+      and encode(given, list) returns text
+      and decode(text, other) returns back {
+    ranking_comes_back(given, list, other)
+    prove ranking.is_printable(back)
+    ranking.printed_ranking_reads_back(back)
+  }
+}
+
+// A code with one character changed, dropped or added is rejected, at any such office.
 pub proof fn slip_is_rejected(
   given: [Preference],
   list: Schools,
+  other: Schools,
   copied: [u8],
   at: Int,
   removed: Int,
   added: [u8],
 ) {
+  require schools.are_same(list, other)
   claim if encode(given, list) returns text and code.is_slip(text, copied, at, removed, added) {
-    decode(copied, list) fails _
+    decode(copied, other) fails _
   }
 
+  schools.same_lists_agree(list, other)
   if encode(given, list) returns text
       and look_up(given, list) returns choices
       and code.is_slip(text, copied, at, removed, added) {

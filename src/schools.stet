@@ -17,6 +17,8 @@ pub type Schools {
   claim @names.size > 0
   claim indexes(@positions, @names)
   claim every name in @names { is_name(name) }
+  claim are_sorted_keys(@positions.keys(), @names)
+  claim @fingerprint == fingerprint_of(@positions.keys())
 
 pub type ListError =
   | no_schools
@@ -27,6 +29,14 @@ pub type ListError =
 spec fn indexes(positions: Map<Text, Size>, names: [Text]) -> Bool {
   (every at in 0..names.size { positions.get(name_key(names[at])) == at })
     and every key, at in positions { at < names.size and name_key(names[at]) == key }
+}
+
+spec fn are_sorted_keys(keys: [Text], names: [Text]) -> Bool {
+  keys.size == names.size
+    and (every at in 0..names.size { keys[at] == name_key(names[at]) })
+    and every later in 0..keys.size {
+      every earlier in 0..later { keys[earlier] < keys[later] }
+    }
 }
 
 // Whether a ranking can hold this name, with no part of it taken for a tie, a new rank or padding.
@@ -82,6 +92,7 @@ pub fn Schools.parse(text: Str) -> Schools {
   entries = sorted_entries(text)
   for at, entry in entries {
     invariant names == entries[..at].map(done => done.name)
+    invariant positions.keys() == entries[..at].map(done => done.key)
 
     key = name_key(entry.name)
     positions[key] = names.size
@@ -151,4 +162,37 @@ pub fn Schools.find(self, name: Str) -> Size? {
   }
 
   @positions.get(name_key(name))
+}
+
+pub spec fn is_listed(name: Str, list: Schools) -> Bool {
+  any at in 0..list.names.size { name_key(list.names[at]) == name_key(name) }
+}
+
+// "The same list" has the same names, in any order and any letter case.
+pub spec fn are_same(list: Schools, other: Schools) -> Bool {
+  opaque
+
+  claim if identical(list, other) { result }
+
+  (every name in list.names { is_listed(name, other) })
+    and every name in other.names { is_listed(name, list) }
+}
+
+// Two offices with the same list number its schools alike, and get the same fingerprint.
+pub proof fn same_lists_agree(list: Schools, other: Schools) {
+  require are_same(list, other)
+  claim list.fingerprint == other.fingerprint and list.names.size == other.names.size
+  claim every at in 0..list.names.size { name_key(list.names[at]) == name_key(other.names[at]) }
+
+  spec keys = list.positions.keys()
+  spec other_keys = other.positions.keys()
+  prove every at in 0..keys.size {
+    is_listed(list.names[at], other) and other_keys.has(keys[at])
+  }
+
+  prove every at in 0..other_keys.size {
+    is_listed(other.names[at], list) and keys.has(other_keys[at])
+  }
+
+  same_members_sorted(keys, other_keys, (a, b) => a < b)
 }
