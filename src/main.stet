@@ -38,11 +38,21 @@ type Failure { trouble: Trouble, reason: Text }
 fn stop(trouble: Trouble, reason: Str) -> never { fail Failure { trouble, reason } }
 
 fn read_schools(file: cli.File) -> Schools {
+  claim if succeeds {
+    any io.read_text(path, _) returned text {
+      path == file.path() and Schools.parse(text) returns list and identical(list, result)
+    }
+  }
+
   text = io.read_text(file.path()) catch e { stop(:bad_list, "{e}") }
   Schools.parse(text) catch e { stop(:bad_list, messages.list_error(e)) }
 }
 
 fn read_typed_ranks() -> Text {
+  claim if succeeds {
+    any io.read_stdin(_) returned input { input == result.bytes }
+  }
+
   if Terminal.is_terminal(:input) {
     io.print_error("Type one rank on each line, with = between tied schools. End with Ctrl-D.")
   }
@@ -52,6 +62,11 @@ fn read_typed_ranks() -> Text {
 }
 
 fn read_ranking(ranks: [Text]) -> List<Preference> {
+  claim if succeeds and ranks.size > 0 { ranking.says(ranks, result) }
+  claim if succeeds and ranks.size == 0 {
+    any read_typed_ranks() returned typed { ranking.says(ranking.ranks_in(typed), result) }
+  }
+
   {
     if ranks.is_empty() { return ranking.parse_lines(read_typed_ranks()) }
     ranking.parse(ranks.map(rank => rank[..]))
@@ -79,6 +94,28 @@ fn decode(list: Schools, text: Str) -> List<Preference> {
 }
 
 fn run(command: Command) {
+  // What's printed is the codec's answer for what was read, and nothing else.
+  claim if succeeds and command is :encode(file, ranks) {
+    any read_schools(named) returned list {
+      any read_ranking(written) returned given {
+        named.path() == file.path()
+          and written == ranks
+          and codec.encode(given, list) returns text
+          and io.printed() == text.bytes + "\n"
+      }
+    }
+  }
+
+  claim if succeeds and command is :decode(file, typed) {
+    any read_schools(named) returned list {
+      named.path() == file.path()
+        and codec.decode(typed.text(), list) returns back
+        and io.printed() == ranking.format(back)
+    }
+  }
+
+  claim if fails failure and failure.trouble != :lost_output { io.printed() == "" }
+
   output = match command {
     :encode(file, ranks) => encode(read_schools(file), read_ranking(ranks)) + "\n"
     :decode(file, typed) => ranking.format(decode(read_schools(file), typed.text()))

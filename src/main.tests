@@ -1,6 +1,8 @@
 // These tests run the real main on a simulated machine.
+import shlex
 import unicode
 import server/scenarios { CommandResult, run_command, write_file }
+import ./samples { Typed, typed_ranks }
 
 const school_list = "Ashgrove Academy\nElm Park\nOak Hill\nRiverside\nSt Mary's, Kew\n"
 const example = "Oak Hill\nRiverside = Elm Park\nSt Mary's, Kew\n"
@@ -64,6 +66,34 @@ test "codes keep their meaning with accents, ß and other scripts, however the l
           == CommandResult { stdout: "{printed.code}\n" }
         expect run_command("decode names {printed.code}") == CommandResult { stdout: ranks }
       }
+    }
+  })
+}
+
+// A code holds every school of a list this short.
+type TypedRanking = List<Typed> where 1 <= it.size <= 20
+
+test "awkward names come back at another office, from arguments or from input" (typed: TypedRanking)
+    with scenarios {
+  var names = Map<Text, Text>(), repeated: Text? = none, expected = ""
+  for at, school in typed {
+    name = school.name.text()
+    if names.get(unicode.name_key(name)) is some(listed) { repeated = repeated else copy listed }
+    _ = names.get_or_insert(unicode.name_key(name), name)
+    expected.add(if at == 0 { name } else if school.is_tied { " = {name}" } else { "\n{name}" })
+  }
+
+  with_tool(() => {
+    write_file("here", names.values().join("\n"))
+    write_file("there", names.values().reversed().join("\r\n"))
+    ranks = typed_ranks(typed)
+    encoded = run_command("encode here", input: ranks.join("\n"))
+    expect run_command("encode here -- {shlex.join(ranks)}") == encoded
+    if repeated is some(name) {
+      expect encoded == refused("\"{name}\" is named more than once")
+    } else {
+      expect run_command("decode there {encoded.stdout.trim()}")
+        == CommandResult { stdout: "{expected}\n" }
     }
   })
 }
