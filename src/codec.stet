@@ -176,6 +176,8 @@ pub proof fn typed_ranking_comes_back(typed: Str, list: Schools, other: Schools)
       and encode(given, list) returns text
       and decode(text, other) returns back {
     ranking_comes_back(given, list, other)
+
+    // Decoded names come from the list, where none can have an = or a line break.
     prove ranking.is_printable(back)
     ranking.printed_ranking_reads_back(back)
   }

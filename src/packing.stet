@@ -150,7 +150,6 @@ pub fn unpack(groups: [Group], school_count: SchoolCount) -> List<Choice>? {
   digits = radix.convert(groups.map(group => Int(group)), group_base, choice_base(school_count))
   if digits.has(0) { return none }
   choices = digits.map(digit => Choice { school: (digit - 1) / 2, is_tied: digit % 2 == 0 })
-  prove digits == choices.map(choice => digit_for(choice))
   proof radix.converts_back(groups, group_base, choice_base(school_count))
   if refusal(choices, school_count) is not none { return none }
   choices

@@ -186,13 +186,6 @@ pub proof fn same_lists_agree(list: Schools, other: Schools) {
 
   spec keys = list.positions.keys()
   spec other_keys = other.positions.keys()
-  prove every at in 0..keys.size {
-    is_listed(list.names[at], other) and other_keys.has(keys[at])
-  }
-
-  prove every at in 0..other_keys.size {
-    is_listed(other.names[at], list) and keys.has(other_keys[at])
-  }
 
   same_members_sorted(keys, other_keys, (a, b) => a < b)
 }

@@ -3,8 +3,6 @@ part of code
 pub proof fn sealed_code_opens(text: [u8], data_groups: [Int], fingerprint: Int) {
   require carries(text, data_groups, fingerprint)
   claim passes_check(text, fingerprint) and data_in(text) == data_groups
-
-  prove data_in(text) == data_groups
 }
 
 pub proof fn slip_fails_check(

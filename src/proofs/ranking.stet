@@ -10,28 +10,7 @@ proof fn joined_lines_split(lines: [[u8]]) {
   claim (lines.join("\n") + "\n").line_list() == lines
   decreases lines.size
 
-  if lines.size > 1 {
-    joined_lines_split(lines[1..])
-    join_from_front(lines)
-    first_line_splits(lines[0], lines[1..].join("\n") + "\n")
-  } else {
-    first_line_splits(lines[0], [])
-  }
-}
-
-proof fn first_line_splits(line: [u8], rest: [u8]) {
-  require is_line(line)
-  claim (line + "\n" + rest).line_list() == [line] + rest.line_list()
-
-  prove (line + "\n" + rest).find_or_end('\n') == line.size
-}
-
-proof fn join_from_front(lines: [[u8]]) {
-  require lines.size > 1
-  claim lines.join("\n") == lines[0] + "\n" + lines[1..].join("\n")
-  decreases lines.size
-
-  if lines.size > 2 { join_from_front(lines[..lines.size - 1]) }
+  if lines.size > 1 { joined_lines_split(lines[1..]) }
 }
 
 // A byte order mark would be dropped from the front.
@@ -67,8 +46,6 @@ proof fn tie_extends_rank(rank: [u8], name: Str) {
 proof fn tie_is_not_blank(rank: [u8], at: Int) {
   require 0 <= at < rank.size, rank[at] == '='
   claim unpadded(rank).size > 0
-
-  prove rank.trim().has('=')
 }
 
 proof fn space_joins_last_part(rank: [u8]) {
@@ -78,12 +55,7 @@ proof fn space_joins_last_part(rank: [u8]) {
   decreases rank.size
 
   spec end = rank.find_or_end('=')
-  if end < rank.size {
-    prove (rank + " ").find_or_end('=') == end
-    space_joins_last_part(rank[end + 1..])
-  } else {
-    parts_one(rank + " ", '=')
-  }
+  if end < rank.size { space_joins_last_part(rank[end + 1..]) }
 }
 
 proof fn printed_ranks_say(preferences: [Preference]) {
