@@ -24,6 +24,7 @@
 - A blank argument, or an `=` with no school on one side, is refused as a missing name.
 - How many choices fit depends only on the size of the list, and not on which schools are chosen.
 - A list is refused if it's empty, names a school twice, or has a name with an `=`, a tab or another
-  control character.
+  control character. Those include a byte order mark and the marks that turn text around, but not
+  zero-width spaces or joiners, which count as part of a name.
 - Only the first problem is reported. The order is a list that can't be used, a missing name, an
   unknown school, a repeat and then the length. Of two of a kind, it's the one that's met first.

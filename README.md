@@ -18,7 +18,7 @@ Build it with `stet build`, which writes tmp/main. Then:
   names, in any order. If a school is added, removed or renamed, keep the old list for the old codes.
 - **A ranking** is one argument for each rank, best first, with `=` between tied schools. With no
   such arguments, it's read from standard input, one rank on each line, as `decode` prints it.
-  Letter case doesn't matter in a name.
+  Letter case doesn't matter in a name. Put `--` before the ranks if one begins with a hyphen.
 - **A code** is up to 10 groups of 4 characters, and its last group is the check. It never has 0, 1,
   I, L, O or U. Type it exactly, with its capitals and hyphens.
 - **The exit code** is 1 for a refused ranking or a rejected code, 2 for a bad command line or a
@@ -32,23 +32,43 @@ A longer list leaves room for fewer choices:
 
 ## What's proved
 
-These hold for every list and ranking, once they've been read into names and ties. Two names count
-as the same if Unicode's rules for case and accents, from the standard library, say so.
+These hold for every list and ranking. Two lists are the same if they have the same names, in any
+order or letter case.
 
-- A code that `encode` made is never rejected with the same list, and decodes to every school, in the
-  same order and with the same ties.
-- That code with any one character changed, dropped or added is rejected.
-- A ranking is refused exactly when it's empty, begins with a tie, names an unknown school, repeats
-  one or is too long. Decoding never gives such a ranking.
-- A code has at most 49 characters.
+- **Reading a ranking** gives every school that was written, in order, tied just where there's an
+  `=`. It fails only for a missing name, and gives the first such rank (src/ranking.stet).
+- **Reading the list** gives the name on every line that isn't blank, and no others. It fails exactly
+  when there's no name, a name is there twice, or one has an `=` or a control character. The lines
+  that it blames are the first that are at fault (src/schools.stet).
+- **The round trip.** A code that `encode` made is never rejected with the same list. What `decode`
+  prints for it has every school that was written, in the same order and with the same ties, spelled
+  as that office's list spells them (src/codec.stet, as are the next four).
+- **A slip.** That code with any one character changed, dropped or added is rejected.
+- **A refusal.** Once it's read, a ranking is refused exactly when it's empty, begins with a tie,
+  names an unknown school, repeats one or is too long. Decoding never gives such a ranking.
+- **The reason** is true, down to the school or the numbers in it. The first unknown school comes
+  before the first repeat, and that comes before the length.
+- **The size.** A code has at most 49 characters.
+- **The commands.** One that succeeds has printed just that code or ranking, for the list and input
+  that it read. A refusal or a rejection prints nothing to standard output (src/main.stet).
 
-The claims are in src/codec.stet. They're about runs that finish: the few `panic` calls, for cases
-that should be impossible, are checked at run time.
+## Where the proofs stop
+
+- The standard library decides what a line is, what counts as a space around a name, and which names
+  differ only in case or in how an accent was typed. The claims use the same functions as the code.
+- They're about runs that finish. The few `panic` calls, for cases that should be impossible, are
+  checked at run time.
+- They compare encoding and decoding in one build. A change to both, such as a new fingerprint, would
+  keep them true and still spoil the codes on paper. Only tests guard against that.
 
 ## What's only tested
 
-- Reading the list, reading and printing a ranking's text, the messages and the exit codes.
-- The table above, and that the list's order and case don't matter.
+- Printed codes keep their meaning. The tests pin codes from lists in ASCII, with accents, with ß and
+  in several other scripts. They also pin how each character up to U+2FFFF is folded, on its own.
+- Reading the command line, the wording of the messages, and the exit codes.
+- A command succeeds whenever the steps above do, and reports a bad list first, then a missing name,
+  and then any other problem.
+- The table above, which is what "too long" comes to.
 - Any two changed characters, which includes two that were swapped, get a code rejected.
 - A code is rejected with a different list. That isn't certain: about 1 wrong list in 800,000 passes
   the check, as does about 1 in 800,000 badly garbled codes.
