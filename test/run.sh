@@ -32,3 +32,9 @@ expect_failure 1 'it names 100000 schools' "$PROGRAM" encode schools < everythin
 if [ -w /dev/full ]; then
   expect_failure 3 'the output is incomplete' sh -c '"$PROGRAM" encode schools < ranking > /dev/full'
 fi
+
+# Descriptor 4 is a pipe whose reader has gone, as when the command that prints the form has died.
+mkfifo pipe
+exec 3<> pipe 4> pipe 3<&-
+expect_failure 3 'the output is incomplete' sh -c '"$PROGRAM" encode schools < ranking >&4'
+expect_failure 3 'the output is incomplete' sh -c '"$PROGRAM" decode schools "$0" >&4' "$printed"
