@@ -121,7 +121,7 @@ fn run(command: Command) {
     :decode(file, typed) => ranking.format(decode(read_schools(file), typed.text()))
   }
 
-  io.with_stdout(add => add(output)) catch e { stop(:lost_output, "{e}") }
+  io.write_stdout(output) catch e { stop(:lost_output, "{e}") }
 }
 
 fn main() -> u8 {
