@@ -145,10 +145,10 @@ test "a rejected code gets its reason, and no ranking" with scenarios {
       == rejected("group 2 should have 4 characters, with one hyphen between groups")
     expect run_command("decode list -2ADV-J5F7")
       == rejected("group 1 should have 4 characters, with one hyphen between groups")
-    expect run_command("decode list OADV-J5F7") == rejected(
-      "character 1 can't be in a code, which has only capitals, digits and hyphens, "
-        + "and never 0, 1, I, L, O or U"
-    )
+    foreign = "can't be in a code, which has only capitals, digits and hyphens, "
+      + "and never 0, 1, I, L, O or U"
+    expect run_command("decode list OADV-J5F7") == rejected("character 1 {foreign}")
+    expect run_command("decode list 2ADV J5F7") == rejected("character 5 {foreign}")
   })
 }
 
