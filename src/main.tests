@@ -152,6 +152,28 @@ test "a rejected code gets its reason, and no ranking" with scenarios {
   })
 }
 
+// The proof about slips begins after the shell and the command line's parser have had their turn.
+test "any slip in a code that's typed without quotes gets the code rejected" with scenarios {
+  original = "2ADV-J5F7"
+  added = each("", " ", "\t", "-", "=", "h", "7", "É")
+  with_tool(() => {
+    for at in 0..=original.size {
+      for end in at..=min(at + 1, original.size) {
+        copied = "{original[..at]}{added}{original[end..]}"
+        outcome = run_command("decode list {copied}")
+
+        // The shell never passes on a space that's before or after the code.
+        if copied.trim() == original {
+          expect outcome == CommandResult { stdout: example }
+        } else {
+          expect outcome.exit_code == 1 and outcome.stdout == ""
+          expect outcome.stderr.starts_with("choices: code rejected: ")
+        }
+      }
+    }
+  })
+}
+
 test "the other office's list may be in another order, but must have the same schools"
     with scenarios {
   with_tool(() => {
