@@ -20,10 +20,15 @@ import ./code
 //
 //   choices encode schools.txt "Oak Hill" "Riverside = Elm Park"
 type Command =
-  | encode(schools: cli.File, rank: List<Text>)   // print the code for a ranking
-  | decode(schools: cli.File, code: cli.AnyText)  // print the ranking that a code stands for
+  | encode(schools: cli.File, rank: List<Text>)  // print the code for a ranking
+  | decode(schools: cli.File, code: Words)       // print the ranking that a code stands for
 
 Command is cli.Cli
+
+// A stray space splits a code into several arguments, and is a slip like any other.
+type Words = List<cli.AnyText> where it.size > 0
+
+fn as_typed(words: [cli.AnyText]) -> Text { words.map(word => word.text()).join(" ") }
 
 table Trouble | exit_code: u8 | prefix: Str {
   refused     | 1             | "ranking refused"
@@ -106,10 +111,10 @@ fn run(command: Command) {
     }
   }
 
-  claim if succeeds and command is :decode(file, typed) {
+  claim if succeeds and command is :decode(file, words) {
     any read_schools(named) returned list {
       named.path() == file.path()
-        and codec.decode(typed.text(), list) returns back
+        and codec.decode(as_typed(words), list) returns back
         and io.printed() == ranking.format(back)
     }
   }
@@ -118,7 +123,7 @@ fn run(command: Command) {
 
   output = match command {
     :encode(file, ranks) => encode(read_schools(file), read_ranking(ranks)) + "\n"
-    :decode(file, typed) => ranking.format(decode(read_schools(file), typed.text()))
+    :decode(file, words) => ranking.format(decode(read_schools(file), as_typed(words)))
   }
 
   io.write_stdout(output) catch e { stop(:lost_output, "{e}") }

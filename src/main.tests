@@ -184,6 +184,13 @@ test "the other office's list may be in another order, but must have the same sc
   })
 }
 
+test "no code at all is a bad command line" with scenarios {
+  with_tool(() => {
+    expect run_command("decode list")
+      == stopped(2, "too few arguments for SCHOOLS CODE...: expected at least 2 (see --help)")
+  })
+}
+
 test "a list or an input that can't be used" with scenarios {
   with_tool(() => {
     expect run_command("encode x Oak") == bad_list(`"x": no such file or folder`)
