@@ -49,6 +49,13 @@ fn read_schools(file: cli.File) -> Schools {
     }
   }
 
+  claim if fails failure { failure.trouble == :bad_list }
+  claim if fails {
+    io.read_text failed _ or any io.read_text(path, _) returned text {
+      path == file.path() and Schools.parse(text) fails _
+    }
+  }
+
   text = io.read_text(file.path()) catch e { stop(:bad_list, "{e}") }
   Schools.parse(text) catch e { stop(:bad_list, messages.list_error(e)) }
 }
@@ -56,6 +63,11 @@ fn read_schools(file: cli.File) -> Schools {
 fn read_typed_ranks() -> Text {
   claim if succeeds {
     any io.read_stdin(_) returned input { input == result.bytes }
+  }
+
+  claim if fails failure { failure.trouble == :bad_input }
+  claim if fails {
+    io.read_stdin failed _ or any io.read_stdin(_) returned input { not is_utf8(input) }
   }
 
   if Terminal.is_terminal(:input) {
@@ -70,6 +82,17 @@ fn read_ranking(ranks: [Text]) -> List<Preference> {
   claim if succeeds and ranks.size > 0 { ranking.says(ranks, result) }
   claim if succeeds and ranks.size == 0 {
     any read_typed_ranks() returned typed { ranking.says(ranking.ranks_in(typed), result) }
+  }
+
+  claim if fails failure and ranks.size > 0 {
+    failure.trouble == :refused and not ranking.are_complete(ranks)
+  }
+
+  claim if fails failure and ranks.size == 0 {
+    (failure.trouble == :bad_input and read_typed_ranks failed _)
+      or (failure.trouble == :refused and any read_typed_ranks() returned typed {
+        not ranking.are_complete(ranking.ranks_in(typed))
+      })
   }
 
   {
@@ -120,6 +143,32 @@ fn run(command: Command) {
   }
 
   claim if fails failure and failure.trouble != :lost_output { io.printed() == "" }
+
+  // A good ranking or code is never turned away: each trouble has its cause.
+  claim if fails failure and command is :encode(file, ranks) {
+    match failure.trouble {
+      :refused => read_ranking(ranks) failed _ or any read_schools(named) returned list {
+        any read_ranking(written) returned given {
+          named.path() == file.path() and written == ranks and codec.encode(given, list) fails _
+        }
+      }
+      :rejected => false
+      :bad_list => read_schools failed _
+      :bad_input => read_ranking(ranks) failed _
+      :lost_output => io.write_stdout failed _
+    }
+  }
+
+  claim if fails failure and command is :decode(file, words) {
+    match failure.trouble {
+      :rejected => any read_schools(named) returned list {
+        named.path() == file.path() and codec.decode(as_typed(words), list) fails _
+      }
+      :refused | :bad_input => false
+      :bad_list => read_schools failed _
+      :lost_output => io.write_stdout failed _
+    }
+  }
 
   output = match command {
     :encode(file, ranks) => encode(read_schools(file), read_ranking(ranks)) + "\n"
