@@ -179,6 +179,14 @@ fn run(command: Command) {
 }
 
 fn main() -> u8 {
+  // The command that was given is run once, and only help is printed beside its output.
+  claim after cli.read<Command> returned given { run(given) called }
+  claim run.calls.size <= 1
+  claim never uses Stdout except [run, cli.read, cli.report]
+
+  // A script can't take a failure for a success.
+  claim if run called { (result == 0) == (run returned _) }
+
   command = cli.read<Command>("choices") catch e { return cli.report(e) }
   run(command) catch failure {
     message = "choices: {failure.trouble.prefix}: {failure.reason}"
