@@ -82,6 +82,14 @@ pub fn decode(text: [u8], list: Schools) -> List<Preference> {
     every preference in result { list.names.has(preference.name) }
   }
 
+  // A text gives a ranking only if it's that ranking's own code.
+  claim if succeeds {
+    code.open(text, list.fingerprint) returns opened
+      and packing.unpack(opened, list.names.size) is some(found)
+      and is_code_of(text, found, list)
+      and stands_for(found, result, list)
+  }
+
   claim every wanted: [Choice] {
     if is_code_of(text, wanted, list) { succeeds and stands_for(wanted, result, list) }
   } by {
