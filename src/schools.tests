@@ -46,6 +46,10 @@ test "a name can't hide a character" {
   expect Schools.parse("Oak\nElm{hidden}Park") fails :has_hidden_character(2)
 }
 
+fn characters_in(plane: Int) -> List<Char> {
+  List.filled_by(0x10000, at => u32(plane * 0x10000 + at)).filter_map(at => Char.of(at))
+}
+
 // A name's key decides its place in the list and goes into the fingerprint, and it comes from the
 // standard library's Unicode tables. If a new toolchain fails this test, find the characters whose
 // keys changed: a code made from a list that has one of them would now be rejected.
@@ -53,7 +57,21 @@ test "a name can't hide a character" {
 // A separate program worked these sums out from Unicode 14, with the 55 capitals added up to 17.
 test "no character's key has changed" {
   (plane, sum) = each((0, 0x1ad85064), (1, 0xed67073e), (2, 0x712a04cb))
-  characters =
-    List.filled_by(0x10000, at => u32(plane * 0x10000 + at)).filter_map(at => Char.of(at))
-  expect crc.crc32(0, characters.map(character => name_key("{character}")).join("\n")) == sum
+  keys = characters_in(plane).map(character => name_key("{character}"))
+  expect crc.crc32(0, keys.join("\n")) == sum
+}
+
+// The later planes have rare Han characters, the selectors of their variants, and private ones.
+test "each character above U+2FFFF is its own key" {
+  for character in characters_in(each(3..=16)) { expect name_key("{character}") == "{character}" }
+}
+
+test "a letter that's typed in parts has the key of the whole letter" {
+  for character in characters_in(each(0..=2)) {
+    parts = unicode.nfd("{character}")
+    if parts != "{character}" { expect name_key(parts) == name_key("{character}") }
+  }
+
+  // A dot below and a circumflex may be typed in either order.
+  expect name_key("E\u{302}\u{323}") == "\u{1ec7}"
 }
