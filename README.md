@@ -18,7 +18,9 @@ Build it with `stet build`, which writes tmp/main. Then:
   names, in any order. If a school is added, removed or renamed, keep the old list for the old codes.
 - **A ranking** is one argument for each rank, best first, with `=` between tied schools. With no
   such arguments, it's read from standard input, one rank on each line, as `decode` prints it.
-  Letter case doesn't matter in a name. Put `--` before the ranks if one begins with a hyphen.
+  Put `--` before the ranks if one begins with a hyphen.
+- **A name's letter case** doesn't matter, and ß is the same as ss. But I is always the capital of
+  i, so type the Turkish ı and İ as the list has them. Accents count, even on Greek capitals.
 - **A code** is up to 10 groups of 4 characters, and its last group is the check. It never has 0, 1,
   I, L, O or U. Type it exactly, with its capitals and hyphens.
 - **The exit code** is 1 for a refused ranking or a rejected code, 2 for a bad command line or a
@@ -45,12 +47,16 @@ order or letter case.
   as that office's list spells them (src/codec.stet, as are the next four).
 - **A slip.** That code with any one character changed, dropped or added is rejected.
 - **A refusal.** Once it's read, a ranking is refused exactly when it's empty, begins with a tie,
-  names an unknown school, repeats one or is too long. Decoding never gives such a ranking.
-- **The reason** is true, down to the school or the numbers in it. The first unknown school comes
-  before the first repeat, and that comes before the length.
+  names an unknown school, repeats one or is too long. Decoding never gives such a ranking, and
+  gives any other only for that ranking's own code.
+- **The reason** that's found for a refusal is true, down to the school or the numbers in it. The
+  first unknown school comes before the first repeat, and that comes before the length. Turning it
+  into a message is only tested.
 - **The size.** A code has at most 49 characters.
 - **The commands.** One that succeeds has printed just that code or ranking, for the list and input
-  that it read. A refusal or a rejection prints nothing to standard output (src/main.stet).
+  that it read, and exits with 0. It fails only if one of the steps above does, or reading or writing
+  does, and then never exits with 0. A refusal or a rejection prints nothing to standard output
+  (src/main.stet).
 
 ## Where the proofs stop
 
@@ -64,11 +70,13 @@ order or letter case.
 ## What's only tested
 
 - Printed codes keep their meaning. The tests pin codes from lists in ASCII, with accents, with ß and
-  in several other scripts. They also pin how each character up to U+2FFFF is folded, on its own.
-- Reading the command line, the wording of the messages, and the exit codes.
-- A command succeeds whenever the steps above do, and reports a bad list first, then a missing name,
-  and then any other problem.
+  in several other scripts. They also pin how each character is folded on its own, whether it's
+  typed whole or in parts.
+- Reading the command line, and which exit code each failure has.
+- The messages, including the names and numbers that they show, and the place that's pointed out in
+  a rejected code.
+- A command reports a bad list first, then a missing name, and then any other problem.
 - The table above, which is what "too long" comes to.
 - Any two changed characters, which includes two that were swapped, get a code rejected.
 - A code is rejected with a different list. That isn't certain: about 1 wrong list in 800,000 passes
-  the check, as does about 1 in 800,000 badly garbled codes.
+  the check, as does about 1 in 800,000 badly garbled codes. Either can then give a wrong ranking.
