@@ -28,7 +28,13 @@ Command is cli.Cli
 // A stray space splits a code into several arguments, and is a slip like any other.
 type Words = List<cli.AnyText> where it.size > 0
 
-fn as_typed(words: [cli.AnyText]) -> Text { words.map(word => word.text()).join(" ") }
+fn as_typed(words: [cli.AnyText]) -> Text {
+  // Nothing is tidied up, which could hide a slip.
+  claim if words.size == 1 { result == words[0].text() }
+  claim if words.size > 1 { result.has(' ') }
+
+  words.map(word => word.text()).join(" ")
+}
 
 table Trouble | exit_code: u8 | prefix: Str {
   refused     | 1             | "ranking refused"
