@@ -208,3 +208,13 @@ test "a list or an input that can't be used" with scenarios {
       == stopped(2, "can't read the ranking: it isn't UTF-8 text")
   })
 }
+
+test "a refused list is blamed on the right lines, and blank ones count" with scenarios {
+  command = each("encode x 'Oak Hill'", "decode x 2ADV-J5F7")
+  with_tool(() => {
+    write_file("x", "Elm Park\n\nOak Hill\nRiverside\nOAK HILL\n")
+    expect run_command(command) == bad_list("lines 3 and 5 name the same school")
+    write_file("x", "Oak Hill\n\nElm Park\nRiver\tside\n")
+    expect run_command(command) == bad_list("line 4 has a tab or another invisible character")
+  })
+}
