@@ -218,3 +218,15 @@ test "a refused list is blamed on the right lines, and blank ones count" with sc
     expect run_command(command) == bad_list("line 4 has a tab or another invisible character")
   })
 }
+
+test "a list that has a school in two spellings gets no new codes, and keeps its old ones"
+    with scenarios {
+  with_tool(() => {
+    write_file("x", "Elm Park\nOak Hill\n\nRiverside\nOak\u{a0}Hill\n")
+    twice = bad_list("lines 2 and 5 name the same school")
+    expect run_command("encode x 'Oak Hill' 'Oak\u{a0}Hill'") == twice
+    expect run_command("encode x {each("Riverside", "Yew", "=", "")}", input: [0xff]) == twice
+    expect run_command("decode x 22AM-FCPQ")
+      == CommandResult { stdout: "Oak Hill\nElm Park = Oak\u{a0}Hill\n" }
+  })
+}
