@@ -2,6 +2,7 @@
 // end of this file.
 import unicode { name_key }
 import ./code
+import ./looks { look_key }
 import ./packing { Choice }
 import ./ranking { Preference }
 import ./schools { Schools, is_listed }
@@ -41,6 +42,14 @@ spec fn are_different(preferences: [Preference]) -> Bool {
   }
 }
 
+spec fn look_different(preferences: [Preference]) -> Bool {
+  every later in 0..preferences.size {
+    every earlier in 0..later {
+      look_key(preferences[earlier].name) != look_key(preferences[later].name)
+    }
+  }
+}
+
 fn look_up(preferences: [Preference], list: Schools) -> List<Choice> {
   claim succeeds == are_listed(preferences, list)
   claim if succeeds { stands_for(result, preferences, list) }
@@ -62,6 +71,9 @@ pub fn encode(preferences: [Preference], list: Schools) -> Text {
   }
 
   claim succeeds == is_acceptable(preferences, list)
+
+  // No family chooses one school twice, however it's spelled.
+  claim if succeeds { look_different(preferences) }
 
   // The reason is true, and an unknown school comes before a repeat, and a repeat before the
   // length.
