@@ -13,7 +13,11 @@
 3. A ranking that names an unknown school, repeats one or is too long is refused with the reason.
    Nothing is ever trimmed to make it fit, and no other ranking of one school or more is refused.
 4. A code always fits on the form: at most 49 characters, hyphens included.
-5. Decoding never shows a ranking that couldn't have been encoded, such as one with a school twice.
+5. Decoding never shows a ranking that couldn't have been encoded, such as one with a line of the
+   list twice. But an old code, from a list that `encode` now refuses, still shows all that it
+   named, even two spellings of one school.
+6. Every code that's been printed decodes as it always has, and a ranking's code never changes.
+7. No new code names two schools that look alike.
 
 ## Other rules
 - Printed codes must keep their meaning, so the alphabet, the check, the packing and the way that the
@@ -25,6 +29,10 @@
 - Unicode's default rules for letter case apply. "IŞIK" doesn't find "Işık", and "KIR" finds "Kir"
   even if "Kır" is listed too. "Weiss" finds "Weiß", and a list with both is refused.
 - Tied schools come back in the order that they were written in, and spelled as the list spells them.
+- Two names *look alike* if they're equal, apart from case and how an accent was typed, once:
+  - zero-width spaces (U+200B), word joiners (U+2060) and soft hyphens (U+00AD) are left out;
+  - then each run of Unicode's space separators is one ordinary space, with none at either end;
+  - curly apostrophes (U+2018, U+2019) are ', and U+2010, U+2011 and the en dash (U+2013) are -.
 - Accents and the spaces inside a name count. Spaces around it don't, and nor do blank lines.
 - All of `decode`'s arguments after the list are one code, so one with a space in it is rejected as
   miscopied, with or without quotes.
@@ -33,5 +41,8 @@
 - A list is refused if it's empty, names a school twice, or has a name with an `=`, a tab or another
   control character. Those include a byte order mark and the marks that turn text around, but not
   zero-width spaces or joiners, which count as part of a name.
+- `encode` also refuses a list in which two lines look alike, whatever the ranking. `decode` doesn't.
+  The problems above come first, wherever they are in the file, and then the earliest line that's at
+  fault. Of two lines that look alike, that's the later one.
 - Only the first problem is reported. The order is a list that can't be used, a missing name, an
   unknown school, a repeat and then the length. Of two of a kind, it's the one that's met first.

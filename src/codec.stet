@@ -2,6 +2,7 @@
 // end of this file.
 import unicode { name_key }
 import ./code
+import ./directory { Directory }
 import ./looks { look_key }
 import ./packing { Choice }
 import ./ranking { Preference }
@@ -64,26 +65,30 @@ fn look_up(preferences: [Preference], list: Schools) -> List<Choice> {
   choices
 }
 
-pub fn encode(preferences: [Preference], list: Schools) -> Text {
+pub fn encode(preferences: [Preference], directory: Directory) -> Text {
   claim if succeeds { result.size <= max_code_size }
   claim if succeeds {
-    look_up(preferences, list) returns choices and is_code_of(result, choices, list)
+    look_up(preferences, directory.list) returns choices
+      and is_code_of(result, choices, directory.list)
   }
 
-  claim succeeds == is_acceptable(preferences, list)
+  claim succeeds == is_acceptable(preferences, directory.list)
 
   // No family chooses one school twice, however it's spelled.
   claim if succeeds { look_different(preferences) }
 
   // The reason is true, and an unknown school comes before a repeat, and a repeat before the
   // length.
-  claim if fails UnknownSchool(unknown) { is_first_unknown(unknown.name, preferences, list) }
-  claim if fails packing.Refusal(reason) {
-    are_listed(preferences, list) and is_true_of(reason, preferences, list)
+  claim if fails UnknownSchool(unknown) {
+    is_first_unknown(unknown.name, preferences, directory.list)
   }
 
-  choices = look_up(preferences, list)
-  code.seal(packing.pack(choices, list.names.size), list.fingerprint)
+  claim if fails packing.Refusal(reason) {
+    are_listed(preferences, directory.list) and is_true_of(reason, preferences, directory.list)
+  }
+
+  choices = look_up(preferences, directory.list)
+  code.seal(packing.pack(choices, directory.list.names.size), directory.list.fingerprint)
 }
 
 // Each name is spelled as it is in the list.
@@ -165,15 +170,15 @@ spec fn is_same_ranking(back: [Preference], given: [Preference]) -> Bool {
 
 // A family gets back every school, in the same order and with the same ties, at any office that has
 // the same list.
-pub proof fn ranking_comes_back(given: [Preference], list: Schools, other: Schools) {
-  require schools.are_same(list, other)
-  claim if encode(given, list) returns text { not (decode(text, other) fails _) }
-  claim if encode(given, list) returns text and decode(text, other) returns back {
+pub proof fn ranking_comes_back(given: [Preference], directory: Directory, other: Schools) {
+  require schools.are_same(directory.list, other)
+  claim if encode(given, directory) returns text { not (decode(text, other) fails _) }
+  claim if encode(given, directory) returns text and decode(text, other) returns back {
     is_same_ranking(back, given)
   }
 
-  schools.same_lists_agree(list, other)
-  if encode(given, list) returns text and look_up(given, list) returns choices {
+  schools.same_lists_agree(directory.list, other)
+  if encode(given, directory) returns text and look_up(given, directory.list) returns choices {
     prove is_code_of(text, choices, other)
     prove stands_for(choices, given, other)
     code_decodes(text, choices, given, other)
@@ -181,10 +186,10 @@ pub proof fn ranking_comes_back(given: [Preference], list: Schools, other: Schoo
 }
 
 // The same, from the text that one office types to the text that the other prints.
-pub proof fn typed_ranking_comes_back(typed: Str, list: Schools, other: Schools) {
-  require schools.are_same(list, other)
+pub proof fn typed_ranking_comes_back(typed: Str, directory: Directory, other: Schools) {
+  require schools.are_same(directory.list, other)
   claim if ranking.parse_lines(typed) returns given
-      and encode(given, list) returns text
+      and encode(given, directory) returns text
       and decode(text, other) returns back
       and ranking.format(back) returns printed {
     ranking.says(ranking.ranks_in(typed), given)
@@ -193,9 +198,9 @@ pub proof fn typed_ranking_comes_back(typed: Str, list: Schools, other: Schools)
   }
 
   if ranking.parse_lines(typed) returns given
-      and encode(given, list) returns text
+      and encode(given, directory) returns text
       and decode(text, other) returns back {
-    ranking_comes_back(given, list, other)
+    ranking_comes_back(given, directory, other)
 
     // Decoded names come from the list, where none can have an = or a line break.
     prove ranking.is_printable(back)
@@ -206,23 +211,28 @@ pub proof fn typed_ranking_comes_back(typed: Str, list: Schools, other: Schools)
 // A code with one character changed, dropped or added is rejected, at any such office.
 pub proof fn slip_is_rejected(
   given: [Preference],
-  list: Schools,
+  directory: Directory,
   other: Schools,
   copied: [u8],
   at: Int,
   removed: Int,
   added: [u8],
 ) {
-  require schools.are_same(list, other)
-  claim if encode(given, list) returns text and code.is_slip(text, copied, at, removed, added) {
+  require schools.are_same(directory.list, other)
+  claim if encode(given, directory) returns text
+      and code.is_slip(text, copied, at, removed, added) {
     decode(copied, other) fails _
   }
 
-  schools.same_lists_agree(list, other)
-  if encode(given, list) returns text
-      and look_up(given, list) returns choices
+  schools.same_lists_agree(directory.list, other)
+  if encode(given, directory) returns text
+      and look_up(given, directory.list) returns choices
       and code.is_slip(text, copied, at, removed, added) {
-    code.sealed_code_opens(text, packing.packed(choices, list.names.size), list.fingerprint)
-    code.slip_fails_check(text, copied, at, removed, added, list.fingerprint)
+    code.sealed_code_opens(
+      text,
+      packing.packed(choices, directory.list.names.size),
+      directory.list.fingerprint,
+    )
+    code.slip_fails_check(text, copied, at, removed, added, directory.list.fingerprint)
   }
 }

@@ -1,8 +1,8 @@
 import random
 import ./spelling
 
-fn numbered_schools(count: Int) -> Schools {
-  Schools.parse(List.filled_by(count, number => "School {number}").join("\n"))
+fn numbered_schools(count: Int) -> Directory {
+  Directory.parse(List.filled_by(count, number => "School {number}").join("\n"))
 }
 
 // Returns `size` different schools of the list, in a random order and with random ties.
@@ -17,15 +17,15 @@ type ListSize = Int where 1 <= it <= 200
 type RankingSize = Int where 1 <= it <= 20
 
 test "a ranking comes back whole" (count: ListSize, size: RankingSize, seed: u64) {
-  list = numbered_schools(count)
-  given = random_ranking(list, min(size, count), seed)
-  expect decode(encode(given, list), list) == given
+  directory = numbered_schools(count)
+  given = random_ranking(directory.list, min(size, count), seed)
+  expect decode(encode(given, directory), directory.list) == given
 }
 
 test "names come back as the list spells them" {
-  list = Schools.parse("Ash\nElm\nOak")
-  text = encode(ranking.parse(["OAK = ash"]), list)
-  expect ranking.format(decode(text, list)) == "Oak = Ash\n"
+  directory = Directory.parse("Ash\nElm\nOak")
+  text = encode(ranking.parse(["OAK = ash"]), directory)
+  expect ranking.format(decode(text, directory.list)) == "Oak = Ash\n"
 }
 
 fn is_rejected(text: [u8], list: Schools) -> Bool {
@@ -34,55 +34,55 @@ fn is_rejected(text: [u8], list: Schools) -> Bool {
 }
 
 test "any character changed, dropped or added gets a code rejected" {
-  list = numbered_schools(100)
-  text = encode(random_ranking(list, each(1, 5, 23), 1), list)
+  directory = numbered_schools(100)
+  text = encode(random_ranking(directory.list, each(1, 5, 23), 1), directory)
   characters = List.filled_by(128, byte => "{Char(u8(byte))}") + ["É", "Ａ", "‐", "\u{200b}"]
   for at in 0..=text.size {
     for added in characters {
-      expect is_rejected(concat([text[..at], added, text[at..]]), list)
+      expect is_rejected(concat([text[..at], added, text[at..]]), directory.list)
     }
 
     if at == text.size { break }
     for changed in characters + [""] {
       copied = concat([text[..at], changed, text[at + 1..]])
-      expect is_rejected(copied, list) == (copied != text.bytes)
+      expect is_rejected(copied, directory.list) == (copied != text.bytes)
     }
   }
 }
 
 test "any two characters swapped get a code rejected" {
-  list = numbered_schools(100)
-  text = encode(random_ranking(list, each(1, 5, 23), 2), list)
+  directory = numbered_schools(100)
+  text = encode(random_ranking(directory.list, each(1, 5, 23), 2), directory)
   for later in 0..text.size {
     for earlier in 0..later {
       var copied = copy text.bytes
       copied.swap(earlier, later)
-      expect is_rejected(copied, list) == (copied != text.bytes)
+      expect is_rejected(copied, directory.list) == (copied != text.bytes)
     }
   }
 }
 
 test "a code from another list is rejected" {
-  list = numbered_schools(20)
-  text = encode(random_ranking(list, 5, 3), list)
-  expect decode(text, numbered_schools(each(19, 21))) fails code.FailedCheck {}
+  directory = numbered_schools(20)
+  text = encode(random_ranking(directory.list, 5, 3), directory)
+  expect decode(text, numbered_schools(each(19, 21)).list) fails code.FailedCheck {}
 }
 
 test "a code with the right check is accepted only if encoding gives it" (
   groups: List<spelling.Group>,
   count: ListSize,
 ) {
-  list = numbered_schools(count)
-  text = code.seal(groups, list.fingerprint)
-  preferences = decode(text, list) catch NotARanking(_) { return }
-  expect encode(preferences, list) == text
+  directory = numbered_schools(count)
+  text = code.seal(groups, directory.list.fingerprint)
+  preferences = decode(text, directory.list) catch NotARanking(_) { return }
+  expect encode(preferences, directory) == text
 }
 
 test "a ranking that has no code is refused with the reason" {
-  list = Schools.parse("Ash\nElm\nOak")
-  expect encode(ranking.parse(["Oak", "Yew"]), list) fails UnknownSchool { name: "Yew" }
-  expect encode(ranking.parse(["Oak", "Elm = oak"]), list) fails packing.Refusal.repeated(2)
+  directory = Directory.parse("Ash\nElm\nOak")
+  expect encode(ranking.parse(["Oak", "Yew"]), directory) fails UnknownSchool { name: "Yew" }
+  expect encode(ranking.parse(["Oak", "Elm = oak"]), directory) fails packing.Refusal.repeated(2)
 
-  long_list = numbered_schools(100)
-  expect encode(random_ranking(long_list, 24, 4), long_list) fails packing.Refusal.too_long(24, 23)
+  long = numbered_schools(100)
+  expect encode(random_ranking(long.list, 24, 4), long) fails packing.Refusal.too_long(24, 23)
 }

@@ -6,9 +6,10 @@ import cli
 import io
 import system
 import ./codec
+import ./directory { Directory }
 import ./messages
 import ./ranking { Preference }
-import ./schools { Schools }
+import ./schools { ListError, Schools }
 import ./packing
 import ./spelling
 import ./code
@@ -48,6 +49,10 @@ type Failure { trouble: Trouble, reason: Text }
 
 fn stop(trouble: Trouble, reason: Str) -> never { fail Failure { trouble, reason } }
 
+fn read_list(file: cli.File) -> Text {
+  io.read_text(file.path()) catch e { stop(:bad_list, "{e}") }
+}
+
 fn read_schools(file: cli.File) -> Schools {
   claim if succeeds {
     any io.read_text(path, _) returned text {
@@ -62,8 +67,24 @@ fn read_schools(file: cli.File) -> Schools {
     }
   }
 
-  text = io.read_text(file.path()) catch e { stop(:bad_list, "{e}") }
-  Schools.parse(text) catch e { stop(:bad_list, messages.list_error(e)) }
+  Schools.parse(read_list(file)) catch ListError(e) { stop(:bad_list, messages.list_error(e)) }
+}
+
+fn read_directory(file: cli.File) -> Directory {
+  claim if succeeds {
+    any io.read_text(path, _) returned text {
+      path == file.path() and Directory.parse(text) returns parsed and identical(parsed, result)
+    }
+  }
+
+  claim if fails failure { failure.trouble == :bad_list }
+  claim if fails {
+    io.read_text failed _ or any io.read_text(path, _) returned text {
+      path == file.path() and Directory.parse(text) fails _
+    }
+  }
+
+  Directory.parse(read_list(file)) catch ListError(e) { stop(:bad_list, messages.list_error(e)) }
 }
 
 fn read_typed_ranks() -> Text {
@@ -109,11 +130,11 @@ fn read_ranking(ranks: [Text]) -> List<Preference> {
   }
 }
 
-fn encode(list: Schools, preferences: [Preference]) -> Text {
-  codec.encode(preferences, list) catch e {
+fn encode(directory: Directory, preferences: [Preference]) -> Text {
+  codec.encode(preferences, directory) catch e {
     stop(:refused, match e {
       codec.UnknownSchool(unknown) => messages.unknown_school(unknown)
-      packing.Refusal(refusal) => messages.refusal(refusal, list)
+      packing.Refusal(refusal) => messages.refusal(refusal, directory.list)
     })
   }
 }
@@ -130,11 +151,11 @@ fn decode(list: Schools, text: Str) -> List<Preference> {
 fn run(command: Command) {
   // What's printed is the codec's answer for what was read, and nothing else.
   claim if succeeds and command is :encode(file, ranks) {
-    any read_schools(named) returned list {
+    any read_directory(named) returned directory {
       any read_ranking(written) returned given {
         named.path() == file.path()
           and written == ranks
-          and codec.encode(given, list) returns text
+          and codec.encode(given, directory) returns text
           and io.printed() == text.bytes + "\n"
       }
     }
@@ -153,13 +174,15 @@ fn run(command: Command) {
   // A good ranking or code is never turned away: each trouble has its cause.
   claim if fails failure and command is :encode(file, ranks) {
     match failure.trouble {
-      :refused => read_ranking(ranks) failed _ or any read_schools(named) returned list {
+      :refused => read_ranking(ranks) failed _ or any read_directory(named) returned directory {
         any read_ranking(written) returned given {
-          named.path() == file.path() and written == ranks and codec.encode(given, list) fails _
+          named.path() == file.path()
+            and written == ranks
+            and codec.encode(given, directory) fails _
         }
       }
       :rejected => false
-      :bad_list => read_schools failed _
+      :bad_list => read_directory failed _
       :bad_input => read_ranking(ranks) failed _
       :lost_output => io.write_stdout failed _
     }
@@ -177,7 +200,7 @@ fn run(command: Command) {
   }
 
   output = match command {
-    :encode(file, ranks) => encode(read_schools(file), read_ranking(ranks)) + "\n"
+    :encode(file, ranks) => encode(read_directory(file), read_ranking(ranks)) + "\n"
     :decode(file, words) => ranking.format(decode(read_schools(file), as_typed(words)))
   }
 

@@ -50,10 +50,7 @@ const codes_beyond_ascii: List<PrintedCode> = [
   PrintedCode { ranks: "ΟΔΟΣ\nΣχολή Αθηνάς = Ёлка\nШкола № 5\n", code: "236Z-EC5E" },
   PrintedCode { ranks: "IŞIK\nIşık = Ipek\nİpek\n", code: "24X9-THV6" },
   PrintedCode { ranks: "서울고\n東京学園 = विद्यालय\nمدرسة النور\n", code: "286V-6T73" },
-  PrintedCode {
-    ranks: "Oak\nＯａｋ = Oak\u{a0}Hill\n𠮷田\nOak Hill\nﬁeld\n",
-    code: "2223-QGXN-Q6P2",
-  },
+  PrintedCode { ranks: "Oak\nＯａｋ = Oak\u{a0}Hill\n𠮷田\nﬁeld\n", code: "4248-BH63" },
 ]
 
 test "codes keep their meaning with accents, ß and other scripts, however the list was typed"
@@ -66,6 +63,18 @@ test "codes keep their meaning with accents, ß and other scripts, however the l
           == CommandResult { stdout: "{printed.code}\n" }
         expect run_command("decode names {printed.code}") == CommandResult { stdout: ranks }
       }
+    }
+  })
+}
+
+test "an old code that names two spellings of a school keeps its meaning" with scenarios {
+  printed = "Oak\nＯａｋ = Oak\u{a0}Hill\n𠮷田\nOak Hill\nﬁeld\n"
+  with_tool(() => {
+    for ranks in [printed, unicode.nfd(printed), unicode.lower(printed)] {
+      write_file("names", ranks.replace(" = ", "\n"))
+      expect run_command("encode names", input: printed)
+        == bad_list("lines 3 and 5 name the same school")
+      expect run_command("decode names 2223-QGXN-Q6P2") == CommandResult { stdout: ranks }
     }
   })
 }

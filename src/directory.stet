@@ -1,0 +1,55 @@
+// A list of schools that new codes can be made from. `decode` takes any list that `Schools` does,
+// since one that's refused here may have codes on paper.
+import unicode
+import ./looks { look_key }
+import ./schools { ListError, Schools }
+
+pub type Directory { pub readonly list: Schools }
+
+spec fn look_alike(line: Str, other: Str) -> Bool {
+  unicode.trim(line).size > 0
+    and unicode.trim(other).size > 0
+    and look_key(unicode.trim(line)) == look_key(unicode.trim(other))
+}
+
+spec fn can_be_told_apart(lines: [Str]) -> Bool {
+  every at in 0..lines.size {
+    every earlier in 0..at { not look_alike(lines[earlier], lines[at]) }
+  }
+}
+
+// Lines are counted from 1, and blank ones count.
+spec fn is_first_problem(problem: ListError, lines: [Str]) -> Bool {
+  match problem {
+    :listed_twice(first_line, line) => 1 <= first_line < line <= lines.size
+      and can_be_told_apart(lines[..line - 1])
+      and look_alike(lines[first_line - 1], lines[line - 1])
+    :no_schools | :has_tie_mark(_) | :has_hidden_character(_) => false
+  }
+}
+
+pub fn Directory.parse(text: Str) -> Directory {
+  claim succeeds == (Schools.parse(text) returns _ and can_be_told_apart(text.lines()))
+  claim if succeeds {
+    Schools.parse(text) returns list and identical(list, result.list)
+  }
+
+  // A problem that would stop `decode` too comes first, wherever it is in the file.
+  claim if fails problem {
+    (Schools.parse(text) fails first and first == problem)
+      or (Schools.parse(text) returns _ and is_first_problem(problem, text.lines()))
+  }
+
+  list = Schools.parse(text)
+  var first_lines = Map<Text, Int>()
+  for index, written in text.lines() {
+    line = index + 1
+    name = unicode.trim(written)
+    if name.is_empty() { continue }
+    key = look_key(name)
+    if first_lines.get(key) is some(first_line) { fail ListError.listed_twice(first_line, line) }
+    first_lines[key] = line
+  }
+
+  Directory { list }
+}
