@@ -41,8 +41,9 @@
 - A list is refused if it's empty, names a school twice, or has a name with an `=`, a tab or another
   control character. Those include a byte order mark and the marks that turn text around, but not
   zero-width spaces or joiners, which count as part of a name.
-- `encode` also refuses a list in which two lines look alike, whatever the ranking. `decode` doesn't.
-  The problems above come first, wherever they are in the file, and then the earliest line that's at
-  fault. Of two lines that look alike, that's the later one.
+- `encode` also refuses a list in which two lines look alike, or in which a line that isn't blank
+  has nothing left by those rules, whatever the ranking. `decode` doesn't. The problems above come
+  first, wherever they are in the file, and then the earliest line that's at fault. Of two lines
+  that look alike, the later one is at fault.
 - Only the first problem is reported. The order is a list that can't be used, a missing name, an
   unknown school, a repeat and then the length. Of two of a kind, it's the one that's met first.

@@ -12,19 +12,27 @@ spec fn look_alike(line: Str, other: Str) -> Bool {
     and look_key(unicode.trim(line)) == look_key(unicode.trim(other))
 }
 
+spec fn is_invisible(line: Str) -> Bool {
+  unicode.trim(line).size > 0 and look_key(unicode.trim(line)).size == 0
+}
+
 spec fn can_be_told_apart(lines: [Str]) -> Bool {
   every at in 0..lines.size {
-    every earlier in 0..at { not look_alike(lines[earlier], lines[at]) }
+    not is_invisible(lines[at])
+      and every earlier in 0..at { not look_alike(lines[earlier], lines[at]) }
   }
 }
 
 // Lines are counted from 1, and blank ones count.
 spec fn is_first_problem(problem: ListError, lines: [Str]) -> Bool {
   match problem {
+    :has_hidden_character(line) => 1 <= line <= lines.size
+      and can_be_told_apart(lines[..line - 1])
+      and is_invisible(lines[line - 1])
     :listed_twice(first_line, line) => 1 <= first_line < line <= lines.size
       and can_be_told_apart(lines[..line - 1])
       and look_alike(lines[first_line - 1], lines[line - 1])
-    :no_schools | :has_tie_mark(_) | :has_hidden_character(_) => false
+    :no_schools | :has_tie_mark(_) => false
   }
 }
 
@@ -47,6 +55,7 @@ pub fn Directory.parse(text: Str) -> Directory {
     name = unicode.trim(written)
     if name.is_empty() { continue }
     key = look_key(name)
+    if key.is_empty() { fail ListError.has_hidden_character(line) }
     if first_lines.get(key) is some(first_line) { fail ListError.listed_twice(first_line, line) }
     first_lines[key] = line
   }

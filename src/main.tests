@@ -239,3 +239,12 @@ test "a list that has a school in two spellings gets no new codes, and keeps its
       == CommandResult { stdout: "Oak Hill\nElm Park = Oak\u{a0}Hill\n" }
   })
 }
+
+test "a list with an invisible school gets no new codes, and keeps its old ones" with scenarios {
+  with_tool(() => {
+    write_file("x", "Oak Hill\nElm Park\n\u{200b}\nRiverside\n")
+    expect run_command("encode x 'Oak Hill'")
+      == bad_list("line 3 has a tab or another invisible character")
+    expect run_command("decode x 2236-A3TV") == CommandResult { stdout: "Oak Hill\n\u{200b}\n" }
+  })
+}
