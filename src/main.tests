@@ -248,3 +248,19 @@ test "a list with an invisible school gets no new codes, and keeps its old ones"
     expect run_command("decode x 2236-A3TV") == CommandResult { stdout: "Oak Hill\n\u{200b}\n" }
   })
 }
+
+test "a name finds the school that it looks like" with scenarios {
+  with_tool(() => {
+    write_file(
+      "x",
+      "Ashgrove Academy\nOak\u{a0}Hill\nRiver\u{ad}side\nElm  Park\n"
+        + "St Mary\u{2019}s \u{2013} Kew\nLime\u{200b} Grove\n",
+    )
+    expect run_command(`encode x "oak hill" "Riverside = Elm Park" "St Mary's - Kew" "Lime Grove"`)
+      == CommandResult { stdout: "A72T-MRDF\n" }
+    pasted = "Oak\u{a0} Hill\nRiver\u{200b}side = Elm Park\nSt Mary\u{2019}s, Kew\n"
+    expect run_command("encode list", input: pasted) == CommandResult { stdout: "2ADV-J5F7\n" }
+    expect run_command("encode x 'Oak Hill' 'Ashgrove Academy = Oak\u{a0}Hill'")
+      == refused("\"Oak\u{a0}Hill\" is named more than once")
+  })
+}
