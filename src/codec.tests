@@ -1,4 +1,5 @@
 import random
+import ./samples { Pasted }
 import ./spelling
 
 fn numbered_schools(count: Int) -> Directory {
@@ -85,4 +86,39 @@ test "a ranking that has no code is refused with the reason" {
 
   long = numbered_schools(100)
   expect encode(random_ranking(long.list, 24, 4), long) fails packing.Refusal.too_long(24, 23)
+}
+
+test "any spelling of a school is taken for the list's own, and never for another school" (
+  pasted: List<Pasted>,
+  typed: List<(Pasted, Bool)>,
+) {
+  var listed = List<Pasted>()
+  for line in [Pasted { name: :spaced, seed: 0 }] + pasted {
+    if line.name is not :nothing and listed.all(other => other.name != line.name) {
+      listed.push(line)
+    }
+  }
+
+  directory = Directory.parse(listed.map(line => line.text()).join("\n"))
+  var given = List<Preference>(), wanted = List<Preference>()
+  for (spelled, is_tied) in typed {
+    preference = Preference { name: spelled.text(), is_tied: is_tied and given.size > 0 }
+    longer = given + [preference]
+    line = listed.first_where(line => line.name == spelled.name) else {
+      expect encode(longer, directory) fails UnknownSchool(unknown)
+        and unknown.name == preference.name
+      continue
+    }
+
+    name = unicode.trim(line.text())
+    if wanted.any(chosen => chosen.name == name) {
+      expect encode(longer, directory) fails packing.Refusal(:repeated(school))
+        and directory.list.names[school] == name
+      continue
+    }
+
+    given = longer
+    wanted.push(Preference { ..preference, name })
+    expect decode(encode(given, directory), directory.list) == wanted
+  }
 }
