@@ -1,11 +1,7 @@
 # Notes
 
 ## Open questions
-- **Should names that look alike be one school?** A zero-width space, a joiner, or a no-break or
-  doubled space inside a name all count. So if the list's "Oak Hill" was pasted with one, a typed
-  "Oak Hill" is refused as unknown. If the list has it both ways, a ranking may name both. A line
-  with only a zero-width space is a school. The alternative is to ignore these or refuse such lists,
-  though Persian and Thai names can need them.
+None.
 
 ## Rules that must always hold
 1. A family gets back the ranking that it gave: every school, in the same order, with the same ties.
@@ -18,6 +14,7 @@
    named, even two spellings of one school.
 6. Every code that's been printed decodes as it always has, and a ranking's code never changes.
 7. No new code names two schools that look alike.
+8. A name that looks like a listed school finds that school, and never another.
 
 ## Other rules
 - Printed codes must keep their meaning, so the alphabet, the check, the packing and the way that the
@@ -33,14 +30,17 @@
   - zero-width spaces (U+200B), word joiners (U+2060) and soft hyphens (U+00AD) are left out;
   - then each run of Unicode's space separators is one ordinary space, with none at either end;
   - curly apostrophes (U+2018, U+2019) are ', and U+2010, U+2011 and the en dash (U+2013) are -.
-- Accents and the spaces inside a name count. Spaces around it don't, and nor do blank lines.
+- All else inside a name counts, including accents, a tab, the joiners U+200C and U+200D, and whether
+  there's a space at all. Spaces and tabs around a name don't, and nor do blank lines.
+- In `encode`, a name finds the school that it looks like, and gets the code of the list's own
+  spelling. Two spellings of one school are a repeat. A name with nothing left is unknown.
 - All of `decode`'s arguments after the list are one code, so one with a space in it is rejected as
   miscopied, with or without quotes.
 - A blank argument, or an `=` with no school on one side, is refused as a missing name.
 - How many choices fit depends only on the size of the list, and not on which schools are chosen.
 - A list is refused if it's empty, names a school twice, or has a name with an `=`, a tab or another
   control character. Those include a byte order mark and the marks that turn text around, but not
-  zero-width spaces or joiners, which count as part of a name.
+  zero-width spaces or joiners.
 - `encode` also refuses a list in which two lines look alike, or in which a line that isn't blank
   has nothing left by those rules, whatever the ranking. `decode` doesn't. The problems above come
   first, wherever they are in the file, and then the earliest line that's at fault. Of two lines

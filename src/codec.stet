@@ -6,7 +6,7 @@ import ./directory { Directory }
 import ./looks { look_key }
 import ./packing { Choice }
 import ./ranking { Preference }
-import ./schools { Schools, is_listed }
+import ./schools { Schools }
 
 part proofs/codec
 
@@ -17,11 +17,21 @@ pub type UnknownSchool { pub name: Text }
 // The check characters are right, but `encode` gives this code for no ranking.
 pub type NotARanking {}
 
-// Whether `choices` are these preferences, with each name replaced by its position in the list.
+// Whether `choices` are these preferences, with each name replaced by the position of a school
+// that it looks like.
 spec fn stands_for(choices: [Choice], preferences: [Preference], list: Schools) -> Bool {
   choices.size == preferences.size and every at in 0..choices.size {
     choices[at].school < list.names.size
-      and name_key(list.names[choices[at].school]) == name_key(preferences[at].name)
+      and look_key(list.names[choices[at].school]) == look_key(preferences[at].name)
+      and choices[at].is_tied == preferences[at].is_tied
+  }
+}
+
+// Whether `preferences` are these choices, with each school spelled just as the list spells it.
+spec fn spells_out(preferences: [Preference], choices: [Choice], list: Schools) -> Bool {
+  choices.size == preferences.size and every at in 0..choices.size {
+    choices[at].school < list.names.size
+      and list.names[choices[at].school] == preferences[at].name
       and choices[at].is_tied == preferences[at].is_tied
   }
 }
@@ -31,8 +41,12 @@ spec fn is_code_of(text: [u8], choices: [Choice], list: Schools) -> Bool {
     and code.carries(text, packing.packed(choices, list.names.size), list.fingerprint)
 }
 
+spec fn looks_listed(name: Str, list: Schools) -> Bool {
+  any at in 0..list.names.size { look_key(list.names[at]) == look_key(name) }
+}
+
 spec fn are_listed(preferences: [Preference], list: Schools) -> Bool {
-  every preference in preferences { is_listed(preference.name, list) }
+  every preference in preferences { looks_listed(preference.name, list) }
 }
 
 spec fn are_different(preferences: [Preference]) -> Bool {
@@ -51,14 +65,14 @@ spec fn look_different(preferences: [Preference]) -> Bool {
   }
 }
 
-fn look_up(preferences: [Preference], list: Schools) -> List<Choice> {
-  claim succeeds == are_listed(preferences, list)
-  claim if succeeds { stands_for(result, preferences, list) }
-  claim if fails unknown { is_first_unknown(unknown.name, preferences, list) }
+fn look_up(preferences: [Preference], directory: Directory) -> List<Choice> {
+  claim succeeds == are_listed(preferences, directory.list)
+  claim if succeeds { stands_for(result, preferences, directory.list) }
+  claim if fails unknown { is_first_unknown(unknown.name, preferences, directory.list) }
 
   var choices = List<Choice>()
   for preference in preferences {
-    school = list.find(preference.name) else fail UnknownSchool { name: preference.name }
+    school = directory.find(preference.name) else fail UnknownSchool { name: preference.name }
     choices.push(Choice { school, is_tied: preference.is_tied })
   }
 
@@ -68,8 +82,7 @@ fn look_up(preferences: [Preference], list: Schools) -> List<Choice> {
 pub fn encode(preferences: [Preference], directory: Directory) -> Text {
   claim if succeeds { result.size <= max_code_size }
   claim if succeeds {
-    look_up(preferences, directory.list) returns choices
-      and is_code_of(result, choices, directory.list)
+    look_up(preferences, directory) returns choices and is_code_of(result, choices, directory.list)
   }
 
   claim succeeds == is_acceptable(preferences, directory.list)
@@ -87,14 +100,16 @@ pub fn encode(preferences: [Preference], directory: Directory) -> Text {
     are_listed(preferences, directory.list) and is_true_of(reason, preferences, directory.list)
   }
 
-  choices = look_up(preferences, directory.list)
+  choices = look_up(preferences, directory)
   code.seal(packing.pack(choices, directory.list.names.size), directory.list.fingerprint)
 }
 
 // Each name is spelled as it is in the list.
 pub fn decode(text: [u8], list: Schools) -> List<Preference> {
   claim if succeeds { code.passes_check(text, list.fingerprint) }
-  claim if succeeds { is_acceptable(result, list) }
+
+  // An old code may name two schools that look alike, but never one line of the list twice.
+  claim if succeeds { is_well_formed(result, list) and are_different(result) }
   claim if succeeds {
     every preference in result { list.names.has(preference.name) }
   }
@@ -104,11 +119,11 @@ pub fn decode(text: [u8], list: Schools) -> List<Preference> {
     code.open(text, list.fingerprint) returns opened
       and packing.unpack(opened, list.names.size) is some(found)
       and is_code_of(text, found, list)
-      and stands_for(found, result, list)
+      and spells_out(result, found, list)
   }
 
   claim every wanted: [Choice] {
-    if is_code_of(text, wanted, list) { succeeds and stands_for(wanted, result, list) }
+    if is_code_of(text, wanted, list) { succeeds and spells_out(result, wanted, list) }
   } by {
     if is_code_of(text, wanted, list) {
       code.sealed_code_opens(text, packing.packed(wanted, list.names.size), list.fingerprint)
@@ -120,20 +135,24 @@ pub fn decode(text: [u8], list: Schools) -> List<Preference> {
   choices.map(choice => Preference { name: list.names[choice.school], is_tied: choice.is_tied })
 }
 
-// The rankings that have a code: those that name listed schools, each once, and aren't too long.
-pub spec fn is_acceptable(preferences: [Preference], list: Schools) -> Bool {
+spec fn is_well_formed(preferences: [Preference], list: Schools) -> Bool {
   preferences.size > 0
     and not preferences[0].is_tied
-    and are_listed(preferences, list)
-    and are_different(preferences)
     and packing.fits(preferences.size, list.names.size)
+}
+
+// The rankings that have a code: those that name listed schools, each once, and aren't too long.
+pub spec fn is_acceptable(preferences: [Preference], list: Schools) -> Bool {
+  is_well_formed(preferences, list)
+    and are_listed(preferences, list)
+    and look_different(preferences)
 }
 
 // Whether `name` is the ranking's first school that isn't listed, spelled as it was written.
 spec fn is_first_unknown(name: Str, preferences: [Preference], list: Schools) -> Bool {
   any at in 0..preferences.size {
     preferences[at].name == name
-      and not is_listed(name, list)
+      and not looks_listed(name, list)
       and are_listed(preferences[..at], list)
   }
 }
@@ -141,10 +160,10 @@ spec fn is_first_unknown(name: Str, preferences: [Preference], list: Schools) ->
 // Whether `school` is the first one that the ranking names for a second time.
 spec fn is_first_repeat(school: Int, preferences: [Preference], list: Schools) -> Bool {
   0 <= school < list.names.size and any later in 0..preferences.size {
-    name_key(preferences[later].name) == name_key(list.names[school])
-      and are_different(preferences[..later])
+    look_key(preferences[later].name) == look_key(list.names[school])
+      and look_different(preferences[..later])
       and any earlier in 0..later {
-        name_key(preferences[earlier].name) == name_key(list.names[school])
+        look_key(preferences[earlier].name) == look_key(list.names[school])
       }
   }
 }
@@ -154,7 +173,7 @@ spec fn is_true_of(reason: packing.Refusal, preferences: [Preference], list: Sch
     :empty => preferences.size == 0
     :starts_with_tie => preferences.size > 0 and preferences[0].is_tied
     :repeated(school) => is_first_repeat(school, preferences, list)
-    :too_long(size, most) => are_different(preferences)
+    :too_long(size, most) => look_different(preferences)
       and size == preferences.size
       and size > most
       and packing.fits(most, list.names.size)
@@ -162,9 +181,13 @@ spec fn is_true_of(reason: packing.Refusal, preferences: [Preference], list: Sch
   }
 }
 
-spec fn is_same_ranking(back: [Preference], given: [Preference]) -> Bool {
+// Whether `back` has the school of `list` that each given name looks like, in any letter case.
+spec fn is_same_ranking(back: [Preference], given: [Preference], list: Schools) -> Bool {
   back.size == given.size and every at in 0..given.size {
-    name_key(back[at].name) == name_key(given[at].name) and back[at].is_tied == given[at].is_tied
+    back[at].is_tied == given[at].is_tied and any school in 0..list.names.size {
+      look_key(list.names[school]) == look_key(given[at].name)
+        and name_key(list.names[school]) == name_key(back[at].name)
+    }
   }
 }
 
@@ -174,14 +197,13 @@ pub proof fn ranking_comes_back(given: [Preference], directory: Directory, other
   require schools.are_same(directory.list, other)
   claim if encode(given, directory) returns text { not (decode(text, other) fails _) }
   claim if encode(given, directory) returns text and decode(text, other) returns back {
-    is_same_ranking(back, given)
+    is_same_ranking(back, given, directory.list)
   }
 
   schools.same_lists_agree(directory.list, other)
-  if encode(given, directory) returns text and look_up(given, directory.list) returns choices {
+  if encode(given, directory) returns text and look_up(given, directory) returns choices {
     prove is_code_of(text, choices, other)
-    prove stands_for(choices, given, other)
-    code_decodes(text, choices, given, other)
+    code_decodes(text, choices, other)
   }
 }
 
@@ -194,7 +216,7 @@ pub proof fn typed_ranking_comes_back(typed: Str, directory: Directory, other: S
       and ranking.format(back) returns printed {
     ranking.says(ranking.ranks_in(typed), given)
       and ranking.says(ranking.ranks_in(printed), back)
-      and is_same_ranking(back, given)
+      and is_same_ranking(back, given, directory.list)
   }
 
   if ranking.parse_lines(typed) returns given
@@ -226,7 +248,7 @@ pub proof fn slip_is_rejected(
 
   schools.same_lists_agree(directory.list, other)
   if encode(given, directory) returns text
-      and look_up(given, directory.list) returns choices
+      and look_up(given, directory) returns choices
       and code.is_slip(text, copied, at, removed, added) {
     code.sealed_code_opens(
       text,

@@ -4,7 +4,17 @@ import unicode
 import ./looks { look_key }
 import ./schools { ListError, Schools }
 
-pub type Directory { pub readonly list: Schools }
+// No two of its schools look alike, so `listings` has each one under its own `look_key`.
+pub type Directory { pub readonly list: Schools, listings: Map<Text, Listing> }
+  claim every name in @list.names {
+    @listings.get(look_key(name)) is some(listing) and listing.name == name
+  }
+
+  claim every key, listing in @listings {
+    key.size > 0 and key == look_key(listing.name) and @list.names.has(listing.name)
+  }
+
+type Listing { name: Text, line: Int }
 
 spec fn look_alike(line: Str, other: Str) -> Bool {
   unicode.trim(line).size > 0
@@ -49,16 +59,33 @@ pub fn Directory.parse(text: Str) -> Directory {
   }
 
   list = Schools.parse(text)
-  var first_lines = Map<Text, Int>()
+  var listings = Map<Text, Listing>()
   for index, written in text.lines() {
     line = index + 1
     name = unicode.trim(written)
     if name.is_empty() { continue }
     key = look_key(name)
     if key.is_empty() { fail ListError.has_hidden_character(line) }
-    if first_lines.get(key) is some(first_line) { fail ListError.listed_twice(first_line, line) }
-    first_lines[key] = line
+    if listings.get(key) is some(first) { fail ListError.listed_twice(first.line, line) }
+    listings[key] = Listing { name, line }
   }
 
-  Directory { list }
+  Directory { list, listings }
+}
+
+// Returns the position in the list of the school that `name` looks like.
+pub fn Directory.find(self, name: Str) -> Size? {
+  claim if result is some(at) {
+    at < @list.names.size and look_key(@list.names[at]) == look_key(name)
+  }
+
+  claim every at in 0..@list.names.size {
+    if look_key(@list.names[at]) == look_key(name) { result == at }
+  }
+
+  // A name that shows nothing is never a school.
+  claim if look_key(name).size == 0 { result is none }
+
+  listing = try @listings.get(look_key(name))
+  @list.find(listing.name)
 }

@@ -2,6 +2,7 @@
 import shlex
 import unicode
 import server/scenarios { CommandResult, run_command, write_file }
+import ./looks { look_key }
 import ./samples { Typed, typed_ranks }
 
 const school_list = "Ashgrove Academy\nElm Park\nOak Hill\nRiverside\nSt Mary's, Kew\n"
@@ -87,8 +88,8 @@ test "awkward names come back at another office, from arguments or from input" (
   var names = Map<Text, Text>(), repeated: Text? = none, expected = ""
   for at, school in typed {
     name = school.name.text()
-    if names.get(unicode.name_key(name)) is some(listed) { repeated = repeated else copy listed }
-    _ = names.get_or_insert(unicode.name_key(name), name)
+    if names.get(look_key(name)) is some(listed) { repeated = repeated else copy listed }
+    _ = names.get_or_insert(look_key(name), name)
     expected.add(if at == 0 { name } else if school.is_tied { " = {name}" } else { "\n{name}" })
   }
 
@@ -122,6 +123,7 @@ test "the longest ranking is encoded, and one more school is refused" with scena
 test "a refused ranking gets its reason, and no code" with scenarios {
   with_tool(() => {
     expect run_command("encode list Riverside Yew") == refused(`"Yew" isn't in the list of schools`)
+    expect run_command("encode list OakHill") == refused(`"OakHill" isn't in the list of schools`)
     expect run_command("encode list Riverside 'Elm Park = riverside'")
       == refused(`"Riverside" is named more than once`)
     expect run_command("encode list Riverside ''")
@@ -262,5 +264,15 @@ test "a name finds the school that it looks like" with scenarios {
     expect run_command("encode list", input: pasted) == CommandResult { stdout: "2ADV-J5F7\n" }
     expect run_command("encode x 'Oak Hill' 'Ashgrove Academy = Oak\u{a0}Hill'")
       == refused("\"Oak\u{a0}Hill\" is named more than once")
+  })
+}
+
+test "a name that's made of left-out characters is unknown, and not missing" with scenarios {
+  name = each("\u{200b}", "\u{2060} \u{ad}")
+  with_tool(() => {
+    unknown = refused("\"{name}\" isn't in the list of schools")
+    expect run_command("encode list Riverside '{name}'") == unknown
+    expect run_command("encode list", input: "Riverside\n{name}\n") == unknown
+    expect run_command("encode list", input: "Riverside = {name}\n") == unknown
   })
 }

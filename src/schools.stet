@@ -164,7 +164,7 @@ pub fn Schools.find(self, name: Str) -> Size? {
   @positions.get(name_key(name))
 }
 
-pub spec fn is_listed(name: Str, list: Schools) -> Bool {
+spec fn is_listed(name: Str, list: Schools) -> Bool {
   any at in 0..list.names.size { name_key(list.names[at]) == name_key(name) }
 }
 
