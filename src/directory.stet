@@ -4,6 +4,8 @@ import unicode
 import ./looks { look_key }
 import ./schools { ListError, Schools }
 
+part proofs/directory
+
 // No two of its schools look alike, so `listings` has each one under its own `look_key`.
 pub type Directory { pub readonly list: Schools, listings: Map<Text, Listing> }
   claim every name in @list.names {
@@ -60,7 +62,11 @@ pub fn Directory.parse(text: Str) -> Directory {
 
   list = Schools.parse(text)
   var listings = Map<Text, Listing>()
-  for index, written in text.lines() {
+  lines = text.lines()
+  for index, written in lines {
+    invariant can_be_told_apart(lines[..index])
+    invariant locates_looks(listings, lines, index)
+
     line = index + 1
     name = unicode.trim(written)
     if name.is_empty() { continue }
