@@ -201,12 +201,10 @@ pub proof fn ranking_comes_back(given: [Preference], directory: Directory, other
   }
 
   schools.same_lists_agree(directory.list, other)
-  if encode(given, directory) returns text and look_up(given, directory) returns choices {
-    prove is_code_of(text, choices, other)
-    code_decodes(text, choices, other)
-    if decode(text, other) returns back {
-      same_choices(choices, back, given, directory.list, other)
-    }
+  if encode(given, directory) returns text
+      and look_up(given, directory) returns choices
+      and decode(text, other) returns back {
+    same_choices(choices, back, given, directory.list, other)
   }
 }
 
@@ -231,11 +229,6 @@ pub proof fn typed_ranking_comes_back(typed: Str, directory: Directory, other: S
     prove ranking.is_printable(back)
     ranking.printed_ranking_reads_back(back)
   }
-}
-
-// From a list that's fit for new codes, decoding gives only what encoding would take.
-pub proof fn decoded_ranking_is_acceptable(text: [u8], directory: Directory) {
-  claim if decode(text, directory.list) returns back { is_acceptable(back, directory.list) }
 }
 
 // A code with one character changed, dropped or added is rejected, at any such office.
@@ -265,4 +258,9 @@ pub proof fn slip_is_rejected(
     )
     code.slip_fails_check(text, copied, at, removed, added, directory.list.fingerprint)
   }
+}
+
+// From a list that's fit for new codes, decoding gives only what encoding would take.
+pub proof fn decoded_ranking_is_acceptable(text: [u8], directory: Directory) {
+  claim if decode(text, directory.list) returns back { is_acceptable(back, directory.list) }
 }
