@@ -1,7 +1,11 @@
 # Notes
 
 ## Open questions
-None.
+- **Is rule 8 right to win over rule 6 where they clash?** That takes a Greek iota subscript, then a
+  left-out character, then an accent. Typed that way, "ᾳ", U+200B, U+0301 looks like "ᾴ", and finds
+  it. It used to find a line that's spelled "αι", U+200B, U+0301, so with both in the list, its code
+  has changed. Printed codes decode as before. The alternative is to fold case before leaving
+  characters out, which would let a list have "ᾴ" in two spellings.
 
 ## Rules that must always hold
 1. A family gets back the ranking that it gave: every school, in the same order, with the same ties.

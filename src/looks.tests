@@ -33,3 +33,10 @@ test "every other character still counts" {
       == unicode.name_key(if plain == " " { "a b" } else { "a{plain}{plain}b" })
   }
 }
+
+// NOTES.md has an open question about this.
+test "characters are left out before an iota subscript is folded" {
+  typed = "\u{1fb3}\u{200b}\u{301}"
+  expect look_key(typed) == look_key("\u{1fb4}")
+  expect look_key(typed) != look_key("\u{3b1}\u{3b9}\u{200b}\u{301}")
+}

@@ -28,6 +28,15 @@ expect_failure 1 'code rejected' "$PROGRAM" decode schools "$(yes ZZZZ | head -n
 cp schools everything
 expect_failure 1 'it names 100000 schools' "$PROGRAM" encode schools < everything
 
+# The same list, as if it were pasted with no-break spaces.
+sed "s/ /$(printf '\302\240')/" schools > pasted
+pasted_code=$("$PROGRAM" encode pasted < ranking)
+"$PROGRAM" decode pasted "$pasted_code" > decoded
+sed "s/School /School$(printf '\302\240')/g" ranking | diff - decoded
+expect_failure 1 'code rejected' "$PROGRAM" decode schools "$pasted_code"
+echo 'School 512' >> pasted
+expect_failure 2 'lines 512 and 100001' "$PROGRAM" encode pasted < ranking
+
 # A code that couldn't be written mustn't look like a success.
 if [ -w /dev/full ]; then
   expect_failure 3 'the output is incomplete' sh -c '"$PROGRAM" encode schools < ranking > /dev/full'
