@@ -16,11 +16,18 @@ Build it with `stet build`, which writes tmp/main. Then:
 
 - **The list of schools** is a UTF-8 file with one name on each line. Both offices need the same
   names, in any order. If a school is added, removed or renamed, keep the old list for the old codes.
+  **Share one file,** and don't retype or paste it: lists that look the same but differ in a space,
+  an apostrophe, a dash or an invisible character are different lists, and reject each other's codes.
 - **A ranking** is one argument for each rank, best first, with `=` between tied schools. With no
   such arguments, it's read from standard input, one rank on each line, as `decode` prints it.
   Put `--` before the ranks if one begins with a hyphen.
 - **A name's letter case** doesn't matter, and ß is the same as ss. But I is always the capital of
   i, so type the Turkish ı and İ as the list has them. Accents count, even on Greek capitals.
+- **A name finds the school that it looks like.** Zero-width spaces, word joiners and soft hyphens
+  are ignored, any run of spaces is one space, a curly apostrophe is ', and a typeset hyphen or an en
+  dash is -. NOTES.md has the exact rule. `encode` refuses a list in which two lines look alike, or a
+  line has only ignored characters and spaces. `decode` still takes that list, so keep it for its old
+  codes, and mend a copy for new ones.
 - **A code** is up to 10 groups of 4 characters, and its last group is the check. It never has 0, 1,
   I, L, O or U. Type it exactly, with its capitals and hyphens.
 - **The exit code** is 1 for a refused ranking or a rejected code, 2 for a bad command line or a
@@ -42,13 +49,20 @@ order or letter case.
 - **Reading the list** gives the name on every line that isn't blank, and no others. It fails exactly
   when there's no name, a name is there twice, or one has an `=` or a control character. The lines
   that it blames are the first that are at fault (src/schools.stet).
+- **A list for `encode`** is also refused exactly when two lines look alike, or one that isn't blank
+  shows nothing. The problems above come first, and then the first line at fault (src/directory.stet).
+- **Finding a school.** A name finds the school that it looks like, and never another. One that looks
+  like none, or shows nothing, is unknown (src/directory.stet).
 - **The round trip.** A code that `encode` made is never rejected with the same list. What `decode`
-  prints for it has every school that was written, in the same order and with the same ties, spelled
-  as that office's list spells them (src/codec.stet, as are the next four).
+  prints for it has the school that each written name looks like, in the same order and with the
+  same ties, spelled as that office's list spells it (src/codec.stet, as are the next five).
 - **A slip.** That code with any one character changed, dropped or added is rejected.
 - **A refusal.** Once it's read, a ranking is refused exactly when it's empty, begins with a tie,
-  names an unknown school, repeats one or is too long. Decoding never gives such a ranking, and
-  gives any other only for that ranking's own code.
+  names an unknown school, repeats one or is too long. So no new code names two schools that look
+  alike.
+- **Decoding** gives a ranking only for that ranking's own code. With a list that `encode` accepts,
+  it never gives one that would be refused. With any list, it gives only the list's names, no line
+  twice, and no ranking that's empty, begins with a tie or is too long.
 - **The reason** that's found for a refusal is true, down to the school or the numbers in it. The
   first unknown school comes before the first repeat, and that comes before the length. Turning it
   into a message is only tested.
@@ -62,6 +76,8 @@ order or letter case.
 
 - The standard library decides what a line is, what counts as a space around a name, and which names
   differ only in case or in how an accent was typed. The claims use the same functions as the code.
+- One function, `look_key` in src/looks.stet, decides which names look alike or show nothing, for
+  both the claims and the code. That it follows the rule in NOTES.md is only tested.
 - They're about runs that finish. The few `panic` calls, for cases that should be impossible, are
   checked at run time.
 - They compare encoding and decoding in one build. A change to both, such as a new fingerprint, would
@@ -72,6 +88,7 @@ order or letter case.
 - Printed codes keep their meaning. The tests pin codes from lists in ASCII, with accents, with ß and
   in several other scripts. They also pin how each character is folded on its own, whether it's
   typed whole or in parts.
+- Which names look alike. The tests try every character, and drawn spellings of names that are close.
 - Reading the command line, and which exit code each failure has.
 - The messages, including the names and numbers that they show, and the place that's pointed out in
   a rejected code.
