@@ -1,11 +1,7 @@
 # Notes
 
 ## Open questions
-- **Is rule 8 right to win over rule 6 where they clash?** That takes a Greek iota subscript, then a
-  left-out character, then an accent. Typed that way, "ᾳ", U+200B, U+0301 looks like "ᾴ", and finds
-  it. It used to find a line that's spelled "αι", U+200B, U+0301, so with both in the list, its code
-  has changed. Printed codes decode as before. The alternative is to fold case before leaving
-  characters out, which would let a list have "ᾴ" in two spellings.
+None.
 
 ## Rules that must always hold
 1. A family gets back the ranking that it gave: every school, in the same order, with the same ties.
@@ -18,14 +14,24 @@
    named, even two spellings of one school.
 6. Every code that's been printed decodes as it always has, and a ranking's code never changes.
 7. No new code names two schools that look alike.
-8. A name that looks like a listed school finds that school, and never another.
+8. A name that looks like a listed school finds that school, and never another. This wins over rule
+   6 for the one spelling where they clash: a Greek iota subscript, then a left-out character, then
+   an accent. "ᾳ", U+200B, U+0301 finds "ᾴ", though it once found a line that's spelled "αι", U+200B,
+   U+0301. Printed codes decode as before.
+9. A bound code gives its ranking back with its own reference. It's rejected with no reference, or if
+   one character of the reference is changed or two neighbours are swapped. A plain code is rejected
+   with any reference.
+10. A bound code has the form and length of the plain one, and rules 1 to 8 hold for it too.
+11. Every family in a sheet gets exactly one row, in order, with its own code or ranking, just as the
+    single command gives it, or a problem.
 
 ## Other rules
-- Printed codes must keep their meaning, so the alphabet, the check, the packing and the way that the
-  list is sorted and fingerprinted can't change.
+- Printed codes must keep their meaning, so the alphabet, the check, the packing, the way that the
+  list is sorted and fingerprinted, and the way that a reference goes into the check can't change.
 - A small letter, a space or a missing hyphen in a code is a slip, though it could be read safely.
 - A code has at most 10 groups of 4 characters. A ranking that needs more is too long.
-- One check group is enough. README.md gives its limit: about 1 wrong list in 800,000 passes.
+- One check group is enough. README.md gives its limit: about 1 wrong list in 800,000 passes, and
+  so does about 1 wrong reference in 800,000.
 - The same list means the same names, in any order or letter case.
 - Unicode's default rules for letter case apply. "IŞIK" doesn't find "Işık", and "KIR" finds "Kir"
   even if "Kır" is listed too. "Weiss" finds "Weiß", and a list with both is refused.
@@ -38,8 +44,8 @@
   there's a space at all. Spaces and tabs around a name don't, and nor do blank lines.
 - In `encode`, a name finds the school that it looks like, and gets the code of the list's own
   spelling. Two spellings of one school are a repeat. A name with nothing left is unknown.
-- All of `decode`'s arguments after the list are one code, so one with a space in it is rejected as
-  miscopied, with or without quotes.
+- All of `decode`'s arguments after the list, apart from `--family` and its value, are one code, so
+  one with a space in it is rejected as miscopied, with or without quotes.
 - A blank argument, or an `=` with no school on one side, is refused as a missing name.
 - How many choices fit depends only on the size of the list, and not on which schools are chosen.
 - A list is refused if it's empty, names a school twice, or has a name with an `=`, a tab or another
@@ -49,5 +55,33 @@
   has nothing left by those rules, whatever the ranking. `decode` doesn't. The problems above come
   first, wherever they are in the file, and then the earliest line that's at fault. Of two lines
   that look alike, the later one is at fault.
-- Only the first problem is reported. The order is a list that can't be used, a missing name, an
-  unknown school, a repeat and then the length. Of two of a kind, it's the one that's met first.
+- Only the first problem is reported. The order is a bad `--family`, a list that can't be used, a
+  missing name, an unknown school, a repeat and then the length. Of two of a kind, it's the one
+  that's met first.
+- A failed check says "it was miscopied, or was made with a different reference or list of schools".
+
+### References
+- A reference is 1 to 20 ASCII letters, digits, hyphens or slashes. Case doesn't count, and leading
+  zeros do. Nor do the spaces around it count, which are those that don't count around a name.
+- Changing its first or last character to a space drops that character. So a reference with one
+  character dropped or added at either end always gets the code rejected too.
+- `--family` takes the next argument, even one that begins with a hyphen. If it's given twice, the
+  last one counts.
+
+### Sheets
+- A sheet is UTF-8 CSV, with LF or CRLF line ends and perhaps a byte order mark. `encode-all` takes
+  the lists that `encode` does, and `decode-all` those that `decode` does. A bad list comes first.
+- A cell is blank if it has only the spaces that don't count around a name. Rows of blank cells are
+  skipped, and blank cells at a row's end are ignored.
+- The first row is the heading. Its first cell is `reference`, in any case, with no spaces around it.
+- A sheet is refused whole if it can't be read, has a stray or unclosed quote, or lacks the heading,
+  in that order. For a quote, the message gives the line where its cell begins.
+- A CR that's outside quotes and has no LF after it makes a sheet unreadable. Otherwise a file with
+  CR line ends would pass as one long heading, and lose every family.
+- A row's problem is the first of these: a missing or malformed reference; a reference that's on
+  more than one row, with or without `--bound`; in `decode-all`, anything but one code after the
+  reference; and the single command's reason. That's as it's printed, so a line break in it is `\x0a`.
+- Rows are printed with their references as written, are padded to the heading's width, and end in
+  LF. A cell is quoted only if it has a comma, a quote, an LF or a CR.
+- If any rows have problems, standard error counts them and the exit code is 1, unless output was
+  lost. A sheet with only a heading gets only a heading, and exits with 0.

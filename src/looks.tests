@@ -34,7 +34,7 @@ test "every other character still counts" {
   }
 }
 
-// NOTES.md has an open question about this.
+// Rule 8 of NOTES.md wins over rule 6 here.
 test "characters are left out before an iota subscript is folded" {
   typed = "\u{1fb3}\u{200b}\u{301}"
   expect look_key(typed) == look_key("\u{1fb4}")
