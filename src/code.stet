@@ -9,7 +9,8 @@ part proofs/code
 // any two changed symbols in a code of ten groups. Printed codes depend on it.
 pub const modulus = 809_929
 
-// Stands for a list of schools. It goes into the check, which ties a code to its list.
+// Stands for a list of schools, and perhaps a family. It goes into the check, which ties a code to
+// them.
 pub type Fingerprint = Int where 0 <= it < modulus
 
 pub type FailedCheck {}

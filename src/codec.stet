@@ -6,7 +6,9 @@ import ./directory { Directory }
 import ./looks { look_key }
 import ./packing { Choice }
 import ./ranking { Preference }
+import ./reference { Reference }
 import ./schools { Schools }
+import ./spelling
 
 part proofs/codec
 
@@ -36,9 +38,16 @@ spec fn spells_out(preferences: [Preference], choices: [Choice], list: Schools) 
   }
 }
 
-spec fn is_code_of(text: [u8], choices: [Choice], list: Schools) -> Bool {
+// What a code's check starts from. That's all that a reference changes, so a bound code is as long
+// as the plain one. Printed codes depend on this.
+fn fingerprint_for(list: Schools, family: Reference?) -> code.Fingerprint {
+  bound_to = family else return list.fingerprint
+  (list.fingerprint + bound_to.offset()) % code.modulus
+}
+
+spec fn is_code_of(text: [u8], choices: [Choice], list: Schools, family: Reference?) -> Bool {
   packing.is_ranking(choices, list.names.size)
-    and code.carries(text, packing.packed(choices, list.names.size), list.fingerprint)
+    and code.carries(text, packing.packed(choices, list.names.size), fingerprint_for(list, family))
 }
 
 spec fn looks_listed(name: Str, list: Schools) -> Bool {
@@ -79,10 +88,12 @@ fn look_up(preferences: [Preference], directory: Directory) -> List<Choice> {
   choices
 }
 
-pub fn encode(preferences: [Preference], directory: Directory) -> Text {
+// The code is bound to `family`, or is plain if that's none.
+pub fn encode(preferences: [Preference], directory: Directory, family: Reference? = none) -> Text {
   claim if succeeds { result.size <= max_code_size }
   claim if succeeds {
-    look_up(preferences, directory) returns choices and is_code_of(result, choices, directory.list)
+    look_up(preferences, directory) returns choices
+      and is_code_of(result, choices, directory.list, family)
   }
 
   claim succeeds == is_acceptable(preferences, directory.list)
@@ -101,12 +112,13 @@ pub fn encode(preferences: [Preference], directory: Directory) -> Text {
   }
 
   choices = look_up(preferences, directory)
-  code.seal(packing.pack(choices, directory.list.names.size), directory.list.fingerprint)
+  groups = packing.pack(choices, directory.list.names.size)
+  code.seal(groups, fingerprint_for(directory.list, family))
 }
 
 // Each name is spelled as it is in the list.
-pub fn decode(text: [u8], list: Schools) -> List<Preference> {
-  claim if succeeds { code.passes_check(text, list.fingerprint) }
+pub fn decode(text: [u8], list: Schools, family: Reference? = none) -> List<Preference> {
+  claim if succeeds { code.passes_check(text, fingerprint_for(list, family)) }
 
   // An old code may name two schools that look alike, but never one line of the list twice.
   claim if succeeds { is_well_formed(result, list) and are_different(result) }
@@ -116,21 +128,25 @@ pub fn decode(text: [u8], list: Schools) -> List<Preference> {
 
   // A text gives a ranking only if it's that ranking's own code.
   claim if succeeds {
-    code.open(text, list.fingerprint) returns opened
+    code.open(text, fingerprint_for(list, family)) returns opened
       and packing.unpack(opened, list.names.size) is some(found)
-      and is_code_of(text, found, list)
+      and is_code_of(text, found, list, family)
       and spells_out(result, found, list)
   }
 
   claim every wanted: [Choice] {
-    if is_code_of(text, wanted, list) { succeeds and spells_out(result, wanted, list) }
+    if is_code_of(text, wanted, list, family) { succeeds and spells_out(result, wanted, list) }
   } by {
-    if is_code_of(text, wanted, list) {
-      code.sealed_code_opens(text, packing.packed(wanted, list.names.size), list.fingerprint)
+    if is_code_of(text, wanted, list, family) {
+      code.sealed_code_opens(
+        text,
+        packing.packed(wanted, list.names.size),
+        fingerprint_for(list, family),
+      )
     }
   }
 
-  groups = code.open(text, list.fingerprint)
+  groups = code.open(text, fingerprint_for(list, family))
   choices = packing.unpack(groups, list.names.size) else fail NotARanking {}
   choices.map(choice => Preference { name: list.names[choice.school], is_tied: choice.is_tied })
 }
@@ -192,28 +208,42 @@ spec fn is_same_ranking(back: [Preference], given: [Preference], list: Schools) 
 }
 
 // A family gets back every school, in the same order and with the same ties, at any office that has
-// the same list.
-pub proof fn ranking_comes_back(given: [Preference], directory: Directory, other: Schools) {
+// the same list and gives the same reference, or none for a plain code.
+pub proof fn ranking_comes_back(
+  given: [Preference],
+  directory: Directory,
+  other: Schools,
+  family: Reference?,
+) {
   require schools.are_same(directory.list, other)
-  claim if encode(given, directory) returns text { not (decode(text, other) fails _) }
-  claim if encode(given, directory) returns text and decode(text, other) returns back {
+  claim if encode(given, directory, family) returns text {
+    not (decode(text, other, family) fails _)
+  }
+
+  claim if encode(given, directory, family) returns text
+      and decode(text, other, family) returns back {
     is_same_ranking(back, given, directory.list)
   }
 
   schools.same_lists_agree(directory.list, other)
-  if encode(given, directory) returns text
+  if encode(given, directory, family) returns text
       and look_up(given, directory) returns choices
-      and decode(text, other) returns back {
+      and decode(text, other, family) returns back {
     same_choices(choices, back, given, directory.list, other)
   }
 }
 
 // The same, from the text that one office types to the text that the other prints.
-pub proof fn typed_ranking_comes_back(typed: Str, directory: Directory, other: Schools) {
+pub proof fn typed_ranking_comes_back(
+  typed: Str,
+  directory: Directory,
+  other: Schools,
+  family: Reference?,
+) {
   require schools.are_same(directory.list, other)
   claim if ranking.parse_lines(typed) returns given
-      and encode(given, directory) returns text
-      and decode(text, other) returns back
+      and encode(given, directory, family) returns text
+      and decode(text, other, family) returns back
       and ranking.format(back) returns printed {
     ranking.says(ranking.ranks_in(typed), given)
       and ranking.says(ranking.ranks_in(printed), back)
@@ -221,9 +251,9 @@ pub proof fn typed_ranking_comes_back(typed: Str, directory: Directory, other: S
   }
 
   if ranking.parse_lines(typed) returns given
-      and encode(given, directory) returns text
-      and decode(text, other) returns back {
-    ranking_comes_back(given, directory, other)
+      and encode(given, directory, family) returns text
+      and decode(text, other, family) returns back {
+    ranking_comes_back(given, directory, other, family)
 
     // Decoded names come from the list, where none can have an = or a line break.
     prove ranking.is_printable(back)
@@ -236,31 +266,78 @@ pub proof fn slip_is_rejected(
   given: [Preference],
   directory: Directory,
   other: Schools,
+  family: Reference?,
   copied: [u8],
   at: Int,
   removed: Int,
   added: [u8],
 ) {
   require schools.are_same(directory.list, other)
-  claim if encode(given, directory) returns text
+  claim if encode(given, directory, family) returns text
       and code.is_slip(text, copied, at, removed, added) {
-    decode(copied, other) fails _
+    decode(copied, other, family) fails _
   }
 
   schools.same_lists_agree(directory.list, other)
-  if encode(given, directory) returns text
+  if encode(given, directory, family) returns text
       and look_up(given, directory) returns choices
       and code.is_slip(text, copied, at, removed, added) {
     code.sealed_code_opens(
       text,
       packing.packed(choices, directory.list.names.size),
-      directory.list.fingerprint,
+      fingerprint_for(directory.list, family),
     )
-    code.slip_fails_check(text, copied, at, removed, added, directory.list.fingerprint)
+    code.slip_fails_check(text, copied, at, removed, added, fingerprint_for(directory.list, family))
   }
 }
 
 // From a list that's fit for new codes, decoding gives only what encoding would take.
-pub proof fn decoded_ranking_is_acceptable(text: [u8], directory: Directory) {
-  claim if decode(text, directory.list) returns back { is_acceptable(back, directory.list) }
+pub proof fn decoded_ranking_is_acceptable(text: [u8], directory: Directory, family: Reference?) {
+  claim if decode(text, directory.list, family) returns back { is_acceptable(back, directory.list) }
+}
+
+// Whether just one of these is a reference, or they're two that are one slip apart.
+pub spec fn are_mixed_up(family: Reference?, typed: Reference?, slip: reference.Slip) -> Bool {
+  match (family, typed) {
+    (some(own), some(other)) => reference.is_slip(own.key, other.key, slip)
+    (none, none) => false
+    else => true
+  }
+}
+
+// A bound code is rejected with no reference or a miscopied one, and a plain code with any.
+pub proof fn mixed_up_reference_is_rejected(
+  given: [Preference],
+  directory: Directory,
+  other: Schools,
+  family: Reference?,
+  typed: Reference?,
+  slip: reference.Slip,
+) {
+  require schools.are_same(directory.list, other), are_mixed_up(family, typed, slip)
+  claim if encode(given, directory, family) returns text { decode(text, other, typed) fails _ }
+
+  schools.same_lists_agree(directory.list, other)
+  if family is some(own) and typed is some(copied) {
+    reference.slip_changes_offset(own.key, copied.key, slip)
+  }
+
+  if encode(given, directory, family) returns text and look_up(given, directory) returns choices {
+    spec groups = packing.packed(choices, directory.list.names.size)
+    code.sealed_code_opens(text, groups, fingerprint_for(directory.list, family))
+    code.fingerprint_changes_check(
+      groups,
+      fingerprint_for(directory.list, family),
+      fingerprint_for(other, typed),
+    )
+  }
+}
+
+// A bound code holds whatever the plain one does, in the same form and length.
+pub proof fn binding_keeps_the_form(given: [Preference], directory: Directory, family: Reference) {
+  claim (encode(given, directory, family) fails _) == (encode(given, directory) fails _)
+  claim if encode(given, directory, family) returns bound
+      and encode(given, directory) returns plain {
+    bound.size == plain.size and spelling.is_well_formed(bound)
+  }
 }

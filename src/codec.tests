@@ -1,6 +1,5 @@
 import random
 import ./samples { Pasted }
-import ./spelling
 
 fn numbered_schools(count: Int) -> Directory {
   Directory.parse(List.filled_by(count, number => "School {number}").join("\n"))
@@ -17,6 +16,8 @@ fn random_ranking(list: Schools, size: Int, seed: u64) -> List<Preference> {
 type ListSize = Int where 1 <= it <= 200
 type RankingSize = Int where 1 <= it <= 20
 
+fn family_of(written: Str) -> Reference? { Reference.parse(written) else panic("a reference") }
+
 test "a ranking comes back whole" (count: ListSize, size: RankingSize, seed: u64) {
   directory = numbered_schools(count)
   given = random_ranking(directory.list, min(size, count), seed)
@@ -29,36 +30,57 @@ test "names come back as the list spells them" {
   expect ranking.format(decode(text, directory.list)) == "Oak = Ash\n"
 }
 
-fn is_rejected(text: [u8], list: Schools) -> Bool {
-  _ = decode(text, list) catch _ { return true }
+test "a bound code comes back with its own reference, and only in its check is it different" (
+  count: ListSize,
+  size: RankingSize,
+  seed: u64,
+  number: u32,
+) {
+  directory = numbered_schools(count)
+  given = random_ranking(directory.list, min(size, count), seed)
+  plain = encode(given, directory)
+  bound = encode(given, directory, family_of("ab/{number}"))
+  expect bound.size == plain.size and bound.starts_with(plain[..plain.size - 4])
+  expect decode(bound, directory.list, family_of(" AB/{number} ")) == given
+  expect decode(bound, directory.list) fails code.FailedCheck {}
+  expect decode(plain, directory.list, family_of("ab/{number}")) fails code.FailedCheck {}
+  for wrong in ["ac/{number}", "ba/{number}", "ab/{number}0", "b/{number}"] {
+    expect decode(bound, directory.list, family_of(wrong)) fails code.FailedCheck {}
+  }
+}
+
+fn is_rejected(text: [u8], list: Schools, family: Reference?) -> Bool {
+  _ = decode(text, list, family) catch _ { return true }
   false
 }
 
 test "any character changed, dropped or added gets a code rejected" {
   directory = numbered_schools(100)
-  text = encode(random_ranking(directory.list, each(1, 5, 23), 1), directory)
+  family = each(none, family_of("2027/0041"))
+  text = encode(random_ranking(directory.list, each(1, 5, 23), 1), directory, family)
   characters = List.filled_by(128, byte => "{Char(u8(byte))}") + ["É", "Ａ", "‐", "\u{200b}"]
   for at in 0..=text.size {
     for added in characters {
-      expect is_rejected(concat([text[..at], added, text[at..]]), directory.list)
+      expect is_rejected(concat([text[..at], added, text[at..]]), directory.list, family)
     }
 
     if at == text.size { break }
     for changed in characters + [""] {
       copied = concat([text[..at], changed, text[at + 1..]])
-      expect is_rejected(copied, directory.list) == (copied != text.bytes)
+      expect is_rejected(copied, directory.list, family) == (copied != text.bytes)
     }
   }
 }
 
 test "any two characters swapped get a code rejected" {
   directory = numbered_schools(100)
-  text = encode(random_ranking(directory.list, each(1, 5, 23), 2), directory)
+  family = each(none, family_of("2027/0041"))
+  text = encode(random_ranking(directory.list, each(1, 5, 23), 2), directory, family)
   for later in 0..text.size {
     for earlier in 0..later {
       var copied = copy text.bytes
       copied.swap(earlier, later)
-      expect is_rejected(copied, directory.list) == (copied != text.bytes)
+      expect is_rejected(copied, directory.list, family) == (copied != text.bytes)
     }
   }
 }

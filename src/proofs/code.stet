@@ -5,6 +5,18 @@ pub proof fn sealed_code_opens(text: [u8], data_groups: [Int], fingerprint: Int)
   claim passes_check(text, fingerprint) and data_in(text) == data_groups
 }
 
+pub proof fn fingerprint_changes_check(data_groups: [Int], a: Fingerprint, b: Fingerprint) {
+  require a != b
+  claim check_of(data_groups, a) != check_of(data_groups, b)
+  decreases data_groups.size
+
+  if data_groups.last() is some(last) {
+    spec front = data_groups[..data_groups.size - 1]
+    fingerprint_changes_check(front, a, b)
+    step_keeps_apart(check_of(front, a) + last, check_of(front, b) + last)
+  }
+}
+
 pub proof fn slip_fails_check(
   original: [u8],
   copied: [u8],
