@@ -1,5 +1,5 @@
-// choices encode SCHOOLS [RANK...]
-// choices decode SCHOOLS CODE
+// choices encode SCHOOLS [--family REFERENCE] [RANK...]
+// choices decode SCHOOLS [--family REFERENCE] CODE
 must only panic explicitly
 
 import cli
@@ -9,6 +9,7 @@ import ./codec
 import ./directory { Directory }
 import ./messages
 import ./ranking { Preference }
+import ./reference { Reference }
 import ./schools { ListError, Schools }
 import ./packing
 import ./spelling
@@ -21,10 +22,16 @@ import ./code
 //
 //   choices encode schools.txt "Oak Hill" "Riverside = Elm Park"
 type Command =
-  | encode(schools: cli.File, rank: List<Text>)  // print the code for a ranking
-  | decode(schools: cli.File, code: Words)       // print the ranking that a code stands for
+  | encode(schools: cli.File, rank: List<Text>, Binding)  // print the code for a ranking
+  | decode(schools: cli.File, code: Words, Binding)  // print the ranking that a code stands for
+
+// A reference may begin with a hyphen.
+data Binding {
+  family: cli.AnyText?,  // the reference of the family that the code is bound to
+}
 
 Command is cli.Cli
+Binding is cli.Cli { family as "--family REFERENCE" }
 
 // A stray space splits a code into several arguments, and is a slip like any other.
 type Words = List<cli.AnyText> where it.size > 0
@@ -37,17 +44,36 @@ fn as_typed(words: [cli.AnyText]) -> Text {
   words.map(word => word.text()).join(" ")
 }
 
-table Trouble | exit_code: u8 | prefix: Str {
-  refused     | 1             | "ranking refused"
-  rejected    | 1             | "code rejected"
-  bad_list    | 2             | "can't use the list of schools"
-  bad_input   | 2             | "can't read the ranking"
-  lost_output | 3             | "the output is incomplete"
+table Trouble   | exit_code: u8 | prefix: Str {
+  refused       | 1             | "ranking refused"
+  rejected      | 1             | "code rejected"
+  bad_reference | 2             | "can't use the reference"
+  bad_list      | 2             | "can't use the list of schools"
+  bad_input     | 2             | "can't read the ranking"
+  lost_output   | 3             | "the output is incomplete"
 }
 
 type Failure { trouble: Trouble, reason: Text }
 
 fn stop(trouble: Trouble, reason: Str) -> never { fail Failure { trouble, reason } }
+
+// Whether `family` is the reference that was given, or none if none was.
+spec fn is_family(family: Reference?, binding: Binding) -> Bool {
+  written = binding.family else return family is none
+  family is not none and family == Reference.parse(written.text())
+}
+
+spec fn is_malformed(binding: Binding) -> Bool {
+  binding.family is some(written) and Reference.parse(written.text()) is none
+}
+
+fn read_family(binding: Binding) -> Reference? {
+  claim if succeeds { is_family(result, binding) }
+  claim if fails failure { failure.trouble == :bad_reference and is_malformed(binding) }
+
+  written = try binding.family
+  Reference.parse(written.text()) else stop(:bad_reference, messages.reference_form)
+}
 
 fn read_list(file: cli.File) -> Text {
   io.read_text(file.path()) catch e { stop(:bad_list, "{e}") }
@@ -130,8 +156,8 @@ fn read_ranking(ranks: [Text]) -> List<Preference> {
   }
 }
 
-fn encode(directory: Directory, preferences: [Preference]) -> Text {
-  codec.encode(preferences, directory) catch e {
+fn encode(directory: Directory, preferences: [Preference], family: Reference?) -> Text {
+  codec.encode(preferences, directory, family) catch e {
     stop(:refused, match e {
       codec.UnknownSchool(unknown) => messages.unknown_school(unknown)
       packing.Refusal(refusal) => messages.refusal(refusal, directory.list)
@@ -139,8 +165,8 @@ fn encode(directory: Directory, preferences: [Preference]) -> Text {
   }
 }
 
-fn decode(list: Schools, text: Str) -> List<Preference> {
-  codec.decode(text, list) catch e {
+fn decode(list: Schools, text: Str, family: Reference?) -> List<Preference> {
+  codec.decode(text, list, family) catch e {
     stop(:rejected, match e {
       spelling.Misspelling(misspelling) => messages.misspelling(misspelling)
       code.FailedCheck(_) | codec.NotARanking(_) => messages.mismatch
@@ -150,21 +176,23 @@ fn decode(list: Schools, text: Str) -> List<Preference> {
 
 fn run(command: Command) {
   // What's printed is the codec's answer for what was read, and nothing else.
-  claim if succeeds and command is :encode(file, ranks) {
+  claim if succeeds and command is :encode(file, ranks, binding) {
     any read_directory(named) returned directory {
       any read_ranking(written) returned given {
         named.path() == file.path()
           and written == ranks
-          and codec.encode(given, directory) returns text
+          and read_family(binding) returns family
+          and codec.encode(given, directory, family) returns text
           and io.printed() == text.bytes + "\n"
       }
     }
   }
 
-  claim if succeeds and command is :decode(file, words) {
+  claim if succeeds and command is :decode(file, words, binding) {
     any read_schools(named) returned list {
       named.path() == file.path()
-        and codec.decode(as_typed(words), list) returns back
+        and read_family(binding) returns family
+        and codec.decode(as_typed(words), list, family) returns back
         and io.printed() == ranking.format(back)
     }
   }
@@ -172,36 +200,47 @@ fn run(command: Command) {
   claim if fails failure and failure.trouble != :lost_output { io.printed() == "" }
 
   // A good ranking or code is never turned away: each trouble has its cause.
-  claim if fails failure and command is :encode(file, ranks) {
+  claim if fails failure and command is :encode(file, ranks, binding) {
     match failure.trouble {
       :refused => read_ranking(ranks) failed _ or any read_directory(named) returned directory {
         any read_ranking(written) returned given {
           named.path() == file.path()
             and written == ranks
-            and codec.encode(given, directory) fails _
+            and read_family(binding) returns family
+            and codec.encode(given, directory, family) fails _
         }
       }
       :rejected => false
+      :bad_reference => is_malformed(binding)
       :bad_list => read_directory failed _
       :bad_input => read_ranking(ranks) failed _
       :lost_output => io.write_stdout failed _
     }
   }
 
-  claim if fails failure and command is :decode(file, words) {
+  claim if fails failure and command is :decode(file, words, binding) {
     match failure.trouble {
       :rejected => any read_schools(named) returned list {
-        named.path() == file.path() and codec.decode(as_typed(words), list) fails _
+        named.path() == file.path()
+          and read_family(binding) returns family
+          and codec.decode(as_typed(words), list, family) fails _
       }
       :refused | :bad_input => false
+      :bad_reference => is_malformed(binding)
       :bad_list => read_schools failed _
       :lost_output => io.write_stdout failed _
     }
   }
 
   output = match command {
-    :encode(file, ranks) => encode(read_directory(file), read_ranking(ranks)) + "\n"
-    :decode(file, words) => ranking.format(decode(read_schools(file), as_typed(words)))
+    :encode(file, ranks, binding) => {
+      family = read_family(binding)
+      encode(read_directory(file), read_ranking(ranks), family) + "\n"
+    }
+    :decode(file, words, binding) => {
+      family = read_family(binding)
+      ranking.format(decode(read_schools(file), as_typed(words), family))
+    }
   }
 
   io.write_stdout(output) catch e { stop(:lost_output, "{e}") }

@@ -276,3 +276,55 @@ test "a name that's made of left-out characters is unknown, and not missing" wit
     expect run_command("encode list", input: "Riverside = {name}\n") == unknown
   })
 }
+
+// These were worked out by a separate program, and mustn't change either.
+test "a bound code is made and read with its family's reference" with scenarios {
+  (family, bound) = each(
+    ("2027/0041", "2ADV-K35R"),
+    ("2027/41", "2ADV-VJK9"),
+    ("0", "2ADV-JGYQ"),
+    ("b-7", "2ADV-2S34"),
+    ("-7", "2ADV-3N9A"),
+    ("--", "2ADV-3JWA"),
+    ("abcdefghijklm-/09xyz", "2ADV-RPCZ"),
+  )
+  with_tool(() => {
+    expect run_command("encode list --family {family}", input: example)
+      == CommandResult { stdout: "{bound}\n" }
+    expect run_command("decode list --family {family} {bound}") == CommandResult { stdout: example }
+    expect run_command("decode list {bound} '--family= {family.upper_ascii()} '")
+      == CommandResult { stdout: example }
+  })
+}
+
+test "a bound code holds as many choices as a plain one" with scenarios {
+  with_tool(() => {
+    write_file("long", numbered_lines(100))
+    longest = "24VH-AC5S-F92C-4B2X-T4EX-X2Y9-Z4WR-B22K-34Y9-2TJM"
+    expect run_command("encode long --family 2027/0041", input: numbered_lines(23))
+      == CommandResult { stdout: "{longest}\n" }
+    expect run_command("decode long --family 2027/0041 {longest}")
+      == CommandResult { stdout: numbered_lines(23) }
+  })
+}
+
+test "a code that's typed against the wrong form is rejected" with scenarios {
+  with_tool(() => {
+    mismatch =
+      rejected("it was miscopied, or was made with a different reference or list of schools")
+    expect run_command("decode list --family 2027/0041 2ADV-J5F7") == mismatch
+    expect run_command("decode list 2ADV-K35R") == mismatch
+    for wrong in ["2027/0042", "2027/0014", "2027/041", "2027/004 "] {
+      expect run_command("decode list --family '{wrong}' 2ADV-K35R") == mismatch
+    }
+  })
+}
+
+test "a bad reference is reported first, and never taken for none" with scenarios {
+  family = each("", " ", "A 9", "A_9", "É", "123456789012345678901")
+  command = each("encode list Riverside", "decode list 2ADV-J5F7", "encode x", "decode x 2")
+  with_tool(() => {
+    expect run_command("{command} --family '{family}'")
+      == stopped(2, "can't use the reference: {messages.reference_form}")
+  })
+}

@@ -5,8 +5,10 @@ import ./ranking
 import ./schools { Schools }
 import ./spelling
 
-// The check can't tell these two causes apart.
-pub const mismatch = "it was miscopied, or was made with a different list of schools"
+// The check can't tell these causes apart.
+pub const mismatch = "it was miscopied, or was made with a different reference or list of schools"
+
+pub const reference_form = "it should be 1 to 20 ASCII letters, digits, hyphens or slashes"
 
 pub fn misspelling(problem: spelling.Misspelling) -> Text {
   match problem {
