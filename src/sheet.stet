@@ -1,0 +1,76 @@
+// Reads and writes a sheet, which is a CSV file with a heading and then a row for each family.
+import csv
+import unicode
+
+// `cells` are those after the reference, without the blank ones at the end. All are as written.
+pub data Row { reference: Text, cells: List<Text> }
+
+// Lines are counted from 1. A quote's line is the one where its cell begins.
+pub type SheetError =
+  | no_heading
+  | stray_quote(line: Int)
+  | unclosed_quote(line: Int)
+  | lone_carriage_return(line: Int)
+
+fn is_blank(cell: Str) -> Bool { unicode.trim(cell).is_empty() }
+
+fn has_content(cells: [Text]) -> Bool { cells.any(cell => not is_blank(cell)) }
+
+// Whether `row` has all of these cells, apart from the blank ones at the end.
+spec fn is_row_of(row: Row, cells: [Text]) -> Bool {
+  row.cells.size < cells.size
+    and row.reference == cells[0]
+    and row.cells == cells[1..row.cells.size + 1]
+    and (row.cells.size == 0 or not is_blank(row.cells[row.cells.size - 1]))
+    and every at in row.cells.size + 1..cells.size { is_blank(cells[at]) }
+}
+
+// Whether `rows` are these, in order, apart from the blank ones and the heading.
+spec fn are_rows_of(rows: [Row], records: [List<Text>]) -> Bool {
+  filled = records.filter(cells => has_content(cells))
+  rows.size + 1 == filled.size and every at in 0..rows.size { is_row_of(rows[at], filled[at + 1]) }
+}
+
+pub fn parse(text: Str) -> List<Row> {
+  claim if succeeds { csv.rows(text, ',') returns all and are_rows_of(result, all) }
+
+  records = csv.rows(text, ',') catch e { fail explain(e, text) }
+  filled = records.filter(cells => has_content(cells))
+  heading = filled.first() else fail SheetError.no_heading
+  if not heading[0].equals_no_case_ascii("reference") { fail SheetError.no_heading }
+  filled[1..].map(cells => row_of(cells))
+}
+
+fn row_of(cells: [Text]) -> Row {
+  require has_content(cells)
+  claim is_row_of(result, cells)
+
+  last = cells.find_last_where(cell => not is_blank(cell)) else panic("the row isn't blank")
+  Row { reference: cells[0], cells: copy cells[1..last + 1] }
+}
+
+fn explain(problem: csv.ParseError, text: Str) -> SheetError {
+  match problem.kind {
+    :bare_quote => :stray_quote(problem.line)
+    :text_after_quote => :stray_quote(line_of_overrun_cell(text))
+    :unclosed_quote => :unclosed_quote(problem.line)
+    :bare_cr => :lone_carriage_return(problem.line)
+    :wrong_cell_count | :duplicate_column | :too_many_cells | :row_too_long | :invalid_utf8 =>
+      panic("csv.rows takes rows of any size, and its text is UTF-8")
+  }
+}
+
+// Returns where the first cell begins that goes on after its closing quote. The CSV reader gives
+// that quote's line, but if a quote was left open, it's the next one in the file, however far on.
+fn line_of_overrun_cell(text: Str) -> Int {
+  var line = 1, opened_on = 1
+  for at, piece in text.split('"').list() {
+    // The pieces at even places are outside quotes. An empty one is the middle of a doubled quote.
+    is_between_cells = at % 2 == 0 and not piece.is_empty()
+    if is_between_cells and at > 0 and piece[0] is not ',' | '\r' | '\n' { return opened_on }
+    line += piece.count("\n")
+    if is_between_cells { opened_on = line }
+  }
+
+  panic("the CSV reader found such a cell")
+}

@@ -1,0 +1,60 @@
+fn row(reference: Str, cells: [Text]) -> Row { Row { reference, cells: copy cells } }
+
+expect parse("reference") == []
+
+test "cells are read as they were written" {
+  expect parse("\u{feff}\"REFERENCE\",x\r\n a1 ,\"St \"\"M\"\", Kew\",\"b\r\nc\"\r\nA2, x ")
+    == [row(" a1 ", ["St \"M\", Kew", "b\r\nc"]), row("A2", [" x "])]
+}
+
+test "blank rows are skipped, and so are blank cells at a row's end, but no others" {
+  expect parse("\n , \nreference\n,,\n\"\"\n\u{a0},\t\nA1,,x, ,\"\n\"\nA2,,\n ,x\n\u{200b}\n")
+    == [row("A1", ["", "x"]), row("A2", []), row(" ", ["x"]), row("\u{200b}", [])]
+}
+
+test "a sheet has to begin with its heading" {
+  text =
+    each("", ",,\n", "A1,Oak\n", ",reference\n", "references\n", " reference\n", "reference;1\n")
+  expect parse(text) fails SheetError.no_heading
+}
+
+test "a file with CR line ends isn't taken for one long heading" {
+  expect parse("reference,1\rA1,Oak\r") fails SheetError.lone_carriage_return(1)
+  expect parse("reference,1\n\"A1\"\r\"A2\"\n") fails SheetError.lone_carriage_return(2)
+}
+
+test "a quote that's left open is blamed on its own line, and not on the next quote's" {
+  expect parse("reference\nA1,\"Oak\nA2,Elm\nA3,\"Ash\"\n") fails SheetError.stray_quote(2)
+  expect parse("\"reference\n\"x") fails SheetError.stray_quote(1)
+}
+
+table Piece       | text: Str {
+  letter          | "a"
+  comma           | ","
+  quote           | "\""
+  line_feed       | "\n"
+  line_end        | "\r\n"
+  carriage_return | "\r"
+  space           | " "
+  byte_order_mark | "\u{feff}"
+}
+
+fn text_of(pieces: [Piece]) -> Text { pieces.map(piece => piece.text).join("") }
+
+fn in_quotes(pieces: [Piece]) -> Text { "\"" + text_of(pieces).replace("\"", "\"\"") + "\"" }
+
+test "a bad quote is blamed on the line where its cell begins, whatever comes before" (
+  earlier: List<(List<Piece>, Piece)>,
+  inside: List<Piece>,
+) {
+  var before = "reference\n"
+  for (cell, end) in earlier {
+    before.add(in_quotes(cell) + if end is :line_feed | :line_end { end.text } else { ",b," })
+  }
+
+  line = before.count("\n") + 1
+  quoted = in_quotes(inside)
+  expect parse("{before}{quoted} \n\"a\"") fails SheetError.stray_quote(line)
+  expect parse("{before} {quoted}\n") fails SheetError.stray_quote(line)
+  expect parse("{before}{quoted[..quoted.size - 1]}\n") fails SheetError.unclosed_quote(line)
+}
