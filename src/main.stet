@@ -5,15 +5,13 @@ must only panic explicitly
 import cli
 import io
 import system
+import ./clerk
 import ./codec
 import ./directory { Directory }
 import ./messages
 import ./ranking { Preference }
 import ./reference { Reference }
 import ./schools { ListError, Schools }
-import ./packing
-import ./spelling
-import ./code
 
 // Turns a family's ranked school choices into a short code, and back.
 //
@@ -156,22 +154,8 @@ fn read_ranking(ranks: [Text]) -> List<Preference> {
   }
 }
 
-fn encode(directory: Directory, preferences: [Preference], family: Reference?) -> Text {
-  codec.encode(preferences, directory, family) catch e {
-    stop(:refused, match e {
-      codec.UnknownSchool(unknown) => messages.unknown_school(unknown)
-      packing.Refusal(refusal) => messages.refusal(refusal, directory.list)
-    })
-  }
-}
-
-fn decode(list: Schools, text: Str, family: Reference?) -> List<Preference> {
-  codec.decode(text, list, family) catch e {
-    stop(:rejected, match e {
-      spelling.Misspelling(misspelling) => messages.misspelling(misspelling)
-      code.FailedCheck(_) | codec.NotARanking(_) => messages.mismatch
-    })
-  }
+fn print(output: Str) {
+  io.write_stdout(output) catch e { stop(:lost_output, "{e}") }
 }
 
 fn run(command: Command) {
@@ -232,18 +216,28 @@ fn run(command: Command) {
     }
   }
 
-  output = match command {
+  match command {
     :encode(file, ranks, binding) => {
       family = read_family(binding)
-      encode(read_directory(file), read_ranking(ranks), family) + "\n"
+      text = clerk.encode(
+        read_directory(file),
+        read_ranking(ranks),
+        family,
+      ) catch clerk.Problem(e) {
+        stop(:refused, e.reason)
+      }
+
+      print(text + "\n")
     }
     :decode(file, words, binding) => {
       family = read_family(binding)
-      ranking.format(decode(read_schools(file), as_typed(words), family))
+      back = clerk.decode(read_schools(file), as_typed(words), family) catch clerk.Problem(e) {
+        stop(:rejected, e.reason)
+      }
+
+      print(ranking.format(back))
     }
   }
-
-  io.write_stdout(output) catch e { stop(:lost_output, "{e}") }
 }
 
 fn main() -> u8 {
