@@ -1,5 +1,6 @@
 // choices encode SCHOOLS [--family REFERENCE] [RANK...]
 // choices decode SCHOOLS [--family REFERENCE] CODE
+// choices encode-all SCHOOLS SHEET [--bound]
 must only panic explicitly
 
 import cli
@@ -8,10 +9,12 @@ import system
 import ./clerk
 import ./codec
 import ./directory { Directory }
+import ./intake { Report }
 import ./messages
 import ./ranking { Preference }
 import ./reference { Reference }
 import ./schools { ListError, Schools }
+import ./sheet { Row }
 
 // Turns a family's ranked school choices into a short code, and back.
 //
@@ -19,17 +22,25 @@ import ./schools { ListError, Schools }
 // with = between tied schools. With no ranks, they're read from standard input, one on each line.
 //
 //   choices encode schools.txt "Oak Hill" "Riverside = Elm Park"
+//
+// SHEET is a CSV file with a heading that begins with "reference", and then a row for each family.
 type Command =
   | encode(schools: cli.File, rank: List<Text>, Binding)  // print the code for a ranking
   | decode(schools: cli.File, code: Words, Binding)  // print the ranking that a code stands for
+  | encode_all(schools: cli.File, sheet: cli.File, SheetBinding)  // print every family's code
 
 // A reference may begin with a hyphen.
 data Binding {
   family: cli.AnyText?,  // the reference of the family that the code is bound to
 }
 
+data SheetBinding {
+  bound: Bool,  // each code is bound to its row's reference
+}
+
 Command is cli.Cli
 Binding is cli.Cli { family as "--family REFERENCE" }
+SheetBinding is cli.Cli
 
 // A stray space splits a code into several arguments, and is a slip like any other.
 type Words = List<cli.AnyText> where it.size > 0
@@ -45,9 +56,11 @@ fn as_typed(words: [cli.AnyText]) -> Text {
 table Trouble   | exit_code: u8 | prefix: Str {
   refused       | 1             | "ranking refused"
   rejected      | 1             | "code rejected"
+  row_problems  | 1             | "problems were found"
   bad_reference | 2             | "can't use the reference"
   bad_list      | 2             | "can't use the list of schools"
   bad_input     | 2             | "can't read the ranking"
+  bad_sheet     | 2             | "can't use the sheet"
   lost_output   | 3             | "the output is incomplete"
 }
 
@@ -154,8 +167,33 @@ fn read_ranking(ranks: [Text]) -> List<Preference> {
   }
 }
 
+fn read_sheet(file: cli.File) -> List<Row> {
+  claim if succeeds {
+    any io.read_text(path, _) returned text {
+      path == file.path() and sheet.parse(text) returns rows and rows == result
+    }
+  }
+
+  claim if fails failure { failure.trouble == :bad_sheet }
+  claim if fails {
+    io.read_text failed _ or any io.read_text(path, _) returned text {
+      path == file.path() and sheet.parse(text) fails _
+    }
+  }
+
+  text = io.read_text(file.path()) catch e { stop(:bad_sheet, "{e}") }
+  sheet.parse(text) catch e { stop(:bad_sheet, messages.sheet_error(e)) }
+}
+
 fn print(output: Str) {
   io.write_stdout(output) catch e { stop(:lost_output, "{e}") }
+}
+
+fn print_report(report: Report) {
+  print(sheet.format(report.heading, report.lines))
+  if report.problem_count > 0 {
+    stop(:row_problems, "{report.problem_count} of {report.lines.size} families")
+  }
 }
 
 fn run(command: Command) {
@@ -181,7 +219,23 @@ fn run(command: Command) {
     }
   }
 
-  claim if fails failure and failure.trouble != :lost_output { io.printed() == "" }
+  // A sheet's whole report is printed, even if some rows have problems.
+  spec is_reported = succeeds or (fails failure and failure.trouble == :row_problems)
+  claim if is_reported and command is :encode_all(file, sheet_file, binding) {
+    any read_directory(named) returned directory {
+      any read_sheet(named_sheet) returned rows {
+        report = intake.encode_all(directory, rows, binding.bound)
+        named.path() == file.path()
+          and named_sheet.path() == sheet_file.path()
+          and io.printed() == sheet.format(report.heading, report.lines)
+          and succeeds == (report.problem_count == 0)
+      }
+    }
+  }
+
+  claim if fails failure and failure.trouble is not :lost_output | :row_problems {
+    io.printed() == ""
+  }
 
   // A good ranking or code is never turned away: each trouble has its cause.
   claim if fails failure and command is :encode(file, ranks, binding) {
@@ -194,7 +248,7 @@ fn run(command: Command) {
             and codec.encode(given, directory, family) fails _
         }
       }
-      :rejected => false
+      :rejected | :row_problems | :bad_sheet => false
       :bad_reference => is_malformed(binding)
       :bad_list => read_directory failed _
       :bad_input => read_ranking(ranks) failed _
@@ -209,9 +263,19 @@ fn run(command: Command) {
           and read_family(binding) returns family
           and codec.decode(as_typed(words), list, family) fails _
       }
-      :refused | :bad_input => false
+      :refused | :bad_input | :row_problems | :bad_sheet => false
       :bad_reference => is_malformed(binding)
       :bad_list => read_schools failed _
+      :lost_output => io.write_stdout failed _
+    }
+  }
+
+  claim if fails failure and command is :encode_all(_, _, _) {
+    match failure.trouble {
+      :row_problems => true
+      :refused | :rejected | :bad_reference | :bad_input => false
+      :bad_list => read_directory failed _
+      :bad_sheet => read_sheet failed _
       :lost_output => io.write_stdout failed _
     }
   }
@@ -236,6 +300,9 @@ fn run(command: Command) {
       }
 
       print(ranking.format(back))
+    }
+    :encode_all(file, sheet_file, binding) => {
+      print_report(intake.encode_all(read_directory(file), read_sheet(sheet_file), binding.bound))
     }
   }
 }

@@ -328,3 +328,77 @@ test "a bad reference is reported first, and never taken for none" with scenario
       == stopped(2, "can't use the reference: {messages.reference_form}")
   })
 }
+
+fn run_sheet(command: Str, text: [u8]) -> CommandResult {
+  write_file("sheet", text)
+  run_command("{command} list sheet")
+}
+
+fn with_problems(count: Str, lines: [Text]) -> CommandResult {
+  CommandResult {
+    ..stopped(1, "problems were found: {count} families"),
+    stdout: lines.join("\n") + "\n",
+  }
+}
+
+fn bad_sheet(reason: Str) -> CommandResult { stopped(2, "can't use the sheet: {reason}") }
+
+test "a sheet from a spreadsheet gets a code for each family" with scenarios {
+  text = "\u{feff}Reference,First,Second,Third\r\n"
+    + "2027/0041,Oak Hill,Riverside = Elm Park,\"St Mary\u{2019}s, Kew\"\r\n"
+    + ",,,\r\n2027/41,riverside,,\r\nb-7,Elm\u{a0}Park,Oak Hill"
+  with_tool(() => {
+    expect run_sheet("encode-all", text).stdout
+      == "reference,code,problem\n2027/0041,2ADV-J5F7,\n2027/41,2229-W9X8,\nb-7,223A-WCCK,\n"
+    expect run_sheet(
+      "encode-all --bound",
+      text.replace("b-7,Elm\u{a0}Park,Oak Hill", " b-7 ,Riverside"),
+    )
+      == CommandResult {
+        stdout: "reference,code,problem\n2027/0041,2ADV-K35R,\n2027/41,2229-7Q5N,\n b-7 ,2229-CXH5,\n",
+      }
+
+    expect run_sheet("encode-all", "reference\n")
+      == CommandResult { stdout: "reference,code,problem\n" }
+  })
+}
+
+test "a row with a problem gets no code, and the others go on" with scenarios {
+  text = "reference,1,2,3\nA1,Oak Hll,Elm Park\nA2,Oak Hill,,Elm Park\nA3,Elm Park,Oak Hill\n"
+    + "A4,Riverside\nA5,Oak Hill,Elm Park = oak hill\nA6,,,\na4,Nowhere\n,Riverside\nA 9,Riverside\n"
+  with_tool(() => {
+    expect run_sheet("encode-all", text) == with_problems("8 of 9", [
+      "reference,code,problem",
+      `A1,,"""Oak Hll"" isn't in the list of schools"`,
+      "A2,,a school's name is missing in rank 2",
+      "A3,223A-WCCK,",
+      "A4,,the reference is on more than one row",
+      `A5,,"""Oak Hill"" is named more than once"`,
+      "A6,,it names no school",
+      "a4,,the reference is on more than one row",
+      ",,the reference is missing or malformed",
+      "A 9,,the reference is missing or malformed",
+    ])
+  })
+}
+
+test "a sheet that can't be used gets no output" with scenarios {
+  command = "encode-all"
+  with_tool(() => {
+    expect run_command("{command} list x") == bad_sheet(`"x": no such file or folder`)
+    expect run_sheet(command, concat(["reference\nA1,", [0xff]]))
+      == bad_sheet(`"sheet": it isn't UTF-8 text`)
+    expect run_sheet(command, "A1,Oak Hill,Elm Park\nA2,Riverside\n")
+      == bad_sheet(`its first row should be a heading whose first cell is "reference"`)
+    expect run_sheet(
+      command,
+      "reference,1,2\nA1,Oak Hill\nA2,\"St Mary's, Kew,Elm Park\nA3,Riverside\n",
+    ) == bad_sheet("the cell that begins on line 3 has an unclosed quote")
+    expect run_sheet(command, "reference\nA1,\"Oak Hill\nA2,\"Riverside\"\n")
+      == bad_sheet("the cell that begins on line 2 has a stray or unclosed quote")
+    expect run_sheet(command, "reference\rA1,Riverside\r")
+      == bad_sheet("line 1 has a CR with no LF after it")
+    write_file("list", "")
+    expect run_command("{command} list x") == bad_list("it names no school")
+  })
+}

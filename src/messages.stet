@@ -3,12 +3,15 @@ import ./codec
 import ./packing
 import ./ranking
 import ./schools { Schools }
+import ./sheet
 import ./spelling
 
 // The check can't tell these causes apart.
 pub const mismatch = "it was miscopied, or was made with a different reference or list of schools"
 
 pub const reference_form = "it should be 1 to 20 ASCII letters, digits, hyphens or slashes"
+pub const malformed_reference = "the reference is missing or malformed"
+pub const repeated_reference = "the reference is on more than one row"
 
 pub fn misspelling(problem: spelling.Misspelling) -> Text {
   match problem {
@@ -45,5 +48,14 @@ pub fn list_error(problem: schools.ListError) -> Text {
     :has_tie_mark(line) => "line {line} has an =, which is kept for marking ties"
     :has_hidden_character(line) => "line {line} has a tab or another invisible character"
     :listed_twice(first_line, line) => "lines {first_line} and {line} name the same school"
+  }
+}
+
+pub fn sheet_error(problem: sheet.SheetError) -> Text {
+  match problem {
+    :no_heading => "its first row should be a heading whose first cell is \"reference\""
+    :stray_quote(line) => "the cell that begins on line {line} has a stray or unclosed quote"
+    :unclosed_quote(line) => "the cell that begins on line {line} has an unclosed quote"
+    :lone_carriage_return(line) => "line {line} has a CR with no LF after it"
   }
 }

@@ -74,3 +74,22 @@ fn line_of_overrun_cell(text: Str) -> Int {
 
   panic("the CSV reader found such a cell")
 }
+
+// Pads each line to the heading's width.
+pub fn format(heading: [Text], lines: [List<Text>]) -> Text {
+  var text = format_line(heading, heading.size)
+  for cells in lines { text.add(format_line(cells, heading.size)) }
+
+  text
+}
+
+fn format_line(cells: [Text], width: Size) -> Text {
+  padding = Size.of(width - cells.size) else panic("no line is wider than its heading")
+  cells.map(cell => format_cell(cell)).join(",") + ",".repeat(padding) + "\n"
+}
+
+// The CSV writer would also quote a cell that begins with a byte order mark.
+fn format_cell(cell: Str) -> Text {
+  if not cell.bytes.any(byte => byte is ',' | '"' | '\r' | '\n') { return cell }
+  "\"" + cell.replace("\"", "\"\"") + "\""
+}

@@ -58,3 +58,14 @@ test "a bad quote is blamed on the line where its cell begins, whatever comes be
   expect parse("{before} {quoted}\n") fails SheetError.stray_quote(line)
   expect parse("{before}{quoted[..quoted.size - 1]}\n") fails SheetError.unclosed_quote(line)
 }
+
+test "a line is padded, and a cell is quoted only for a comma, a quote or a line break" {
+  expect format(["a", "b", "c"], [["\u{feff}x"], [" ", "=1"], ["x,y", "\"", "\r"], ["\n"]])
+    == "a,b,c\n\u{feff}x,,\n ,=1,\n\"x,y\",\"\"\"\",\"\r\"\n\"\n\",,\n"
+}
+
+test "what's written reads back" (drawn: List<(List<Piece>, List<Piece>)>) {
+  rows = drawn.map(((first, second)) => row(text_of(first), [text_of(second), "x"]))
+  lines = rows.map(written => [written.reference] + written.cells)
+  expect parse(format(["reference", "1", "2", "3"], lines)) == rows
+}
