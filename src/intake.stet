@@ -6,6 +6,7 @@ import ./directory { Directory }
 import ./messages
 import ./ranking
 import ./reference { Reference }
+import ./schools { Schools }
 import ./sheet { Row }
 
 // `lines` has the cells to print for each family.
@@ -85,21 +86,13 @@ spec fn is_code_line(
     }
 }
 
-pub spec fn is_code_report(
-  report: Report,
-  rows: [Row],
-  directory: Directory,
-  is_bound: Bool,
-) -> Bool {
-  report.lines.size == rows.size
-    and (every at in 0..rows.size {
-      is_code_line(report.lines[at], rows[at], rows, directory, is_bound)
-    })
-    and report.problem_count == report.lines.count(line => line.get(1) == "")
-}
-
 pub fn encode_all(directory: Directory, rows: [Row], is_bound: Bool) -> Report {
-  claim is_code_report(result, rows, directory, is_bound)
+  claim result.lines.size == rows.size
+  claim every at in 0..rows.size {
+    is_code_line(result.lines[at], rows[at], rows, directory, is_bound)
+  }
+
+  claim result.problem_count == result.lines.count(line => line.get(1) == "")
 
   counts = count_keys(rows)
   lines = rows.map(row => code_line(row, counts, directory, is_bound))
@@ -113,5 +106,57 @@ fn code_line(row: Row, counts: Map<Text, Int>, directory: Directory, is_bound: B
     [row.reference, clerk.encode(directory, ranking_in(row), family), ""]
   } catch problem {
     [row.reference, "", problem_cell(problem)]
+  }
+}
+
+// Whether `line` has the row's own reference, and either no problem and the ranks of its own code,
+// or no ranks because it can't have any.
+spec fn is_ranking_line(
+  line: [Text],
+  row: Row,
+  rows: [Row],
+  list: Schools,
+  is_bound: Bool,
+) -> Bool {
+  line.size >= 2
+    and line[0] == row.reference
+    and if line.size > 2 {
+      is_identified(row, rows)
+        and row.cells.size == 1
+        and codec.decode(row.cells[0], list, family_of(row, is_bound)) returns back
+        and line[1] == ""
+        and line[2..] == ranking.printed_ranks(back)
+    } else {
+      not is_identified(row, rows)
+        or row.cells.size != 1
+        or codec.decode(row.cells[0], list, family_of(row, is_bound)) fails _
+    }
+}
+
+pub fn decode_all(list: Schools, rows: [Row], is_bound: Bool) -> Report {
+  claim result.lines.size == rows.size
+  claim every at in 0..rows.size {
+    is_ranking_line(result.lines[at], rows[at], rows, list, is_bound)
+  }
+
+  claim result.problem_count == result.lines.count(line => line.size == 2)
+
+  // Every rank has a column.
+  claim every line in result.lines { line.size <= result.heading.size }
+
+  counts = count_keys(rows)
+  lines = rows.map(row => ranking_line(row, counts, list, is_bound))
+  rank_count = lines.map(line => line.size - 2).max() else 0
+  heading = ["reference", "problem"] + List.filled_by(rank_count, at => "rank {at + 1}")
+  Report { heading, problem_count: lines.count(line => line.size == 2), lines }
+}
+
+fn ranking_line(row: Row, counts: Map<Text, Int>, list: Schools, is_bound: Bool) -> List<Text> {
+  {
+    family = identify(row, counts, is_bound)
+    [text] = row.cells else fail Problem { reason: messages.not_one_code }
+    [row.reference, ""] + ranking.format_ranks(clerk.decode(list, text, family))
+  } catch problem {
+    [row.reference, problem_cell(problem)]
   }
 }

@@ -1,6 +1,7 @@
 // choices encode SCHOOLS [--family REFERENCE] [RANK...]
 // choices decode SCHOOLS [--family REFERENCE] CODE
 // choices encode-all SCHOOLS SHEET [--bound]
+// choices decode-all SCHOOLS SHEET [--bound]
 must only panic explicitly
 
 import cli
@@ -28,6 +29,7 @@ type Command =
   | encode(schools: cli.File, rank: List<Text>, Binding)  // print the code for a ranking
   | decode(schools: cli.File, code: Words, Binding)  // print the ranking that a code stands for
   | encode_all(schools: cli.File, sheet: cli.File, SheetBinding)  // print every family's code
+  | decode_all(schools: cli.File, sheet: cli.File, SheetBinding)  // print every family's ranking
 
 // A reference may begin with a hyphen.
 data Binding {
@@ -233,6 +235,18 @@ fn run(command: Command) {
     }
   }
 
+  claim if is_reported and command is :decode_all(file, sheet_file, binding) {
+    any read_schools(named) returned list {
+      any read_sheet(named_sheet) returned rows {
+        report = intake.decode_all(list, rows, binding.bound)
+        named.path() == file.path()
+          and named_sheet.path() == sheet_file.path()
+          and io.printed() == sheet.format(report.heading, report.lines)
+          and succeeds == (report.problem_count == 0)
+      }
+    }
+  }
+
   claim if fails failure and failure.trouble is not :lost_output | :row_problems {
     io.printed() == ""
   }
@@ -270,11 +284,15 @@ fn run(command: Command) {
     }
   }
 
-  claim if fails failure and command is :encode_all(_, _, _) {
+  claim if fails failure and command is :encode_all(_, _, _) | :decode_all(_, _, _) {
     match failure.trouble {
       :row_problems => true
       :refused | :rejected | :bad_reference | :bad_input => false
-      :bad_list => read_directory failed _
+      :bad_list => if command is :encode_all(_, _, _) {
+        read_directory failed _
+      } else {
+        read_schools failed _
+      }
       :bad_sheet => read_sheet failed _
       :lost_output => io.write_stdout failed _
     }
@@ -303,6 +321,9 @@ fn run(command: Command) {
     }
     :encode_all(file, sheet_file, binding) => {
       print_report(intake.encode_all(read_directory(file), read_sheet(sheet_file), binding.bound))
+    }
+    :decode_all(file, sheet_file, binding) => {
+      print_report(intake.decode_all(read_schools(file), read_sheet(sheet_file), binding.bound))
     }
   }
 }

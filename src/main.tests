@@ -383,7 +383,7 @@ test "a row with a problem gets no code, and the others go on" with scenarios {
 }
 
 test "a sheet that can't be used gets no output" with scenarios {
-  command = "encode-all"
+  command = each("encode-all", "decode-all")
   with_tool(() => {
     expect run_command("{command} list x") == bad_sheet(`"x": no such file or folder`)
     expect run_sheet(command, concat(["reference\nA1,", [0xff]]))
@@ -400,5 +400,58 @@ test "a sheet that can't be used gets no output" with scenarios {
       == bad_sheet("line 1 has a CR with no LF after it")
     write_file("list", "")
     expect run_command("{command} list x") == bad_list("it names no school")
+  })
+}
+
+test "a sheet of codes gets a ranking or a problem for each family" with scenarios {
+  text = "reference,code,problem\nA1,2229-W9X8,\nA2,2ADV-J5F7,\nA3,2ADW-J5F7,\nA4,2229-W9X8 ,\n"
+    + "A5,,it names no school\nA6,2ADV,J5F7\n"
+  with_tool(() => {
+    expect run_sheet("decode-all", text) == with_problems("4 of 6", [
+      "reference,problem,rank 1,rank 2,rank 3",
+      "A1,,Riverside,,",
+      `A2,,Oak Hill,Riverside = Elm Park,"St Mary's, Kew"`,
+      `A3,"it was miscopied, or was made with a different reference or list of schools",,,`,
+      `A4,"character 10 can't be in a code, which has only capitals, digits and hyphens, `
+        + `and never 0, 1, I, L, O or U",,,`,
+      "A5,the row should have one code and nothing after it,,,",
+      "A6,the row should have one code and nothing after it,,,",
+    ])
+    expect run_sheet("decode-all", "reference") == CommandResult { stdout: "reference,problem\n" }
+  })
+}
+
+test "a row's first problem is the one that's given" with scenarios {
+  with_tool(() => {
+    expect run_sheet("decode-all", "reference\nA_1,x,y\nA_1\nb1,x,y\n B1,2229-W9X8\nB01\n")
+      == with_problems("5 of 5", [
+        "reference,problem",
+        "A_1,the reference is missing or malformed",
+        "A_1,the reference is missing or malformed",
+        "b1,the reference is on more than one row",
+        " B1,the reference is on more than one row",
+        "B01,the row should have one code and nothing after it",
+      ])
+  })
+}
+
+test "a bound sheet rejects plain codes, and codes on the wrong row" with scenarios {
+  mismatch = "\"{messages.mismatch}\""
+  with_tool(() => {
+    expect run_sheet("decode-all --bound", "reference,code\nA1,2ADV-J5F7\n0,2229-W9X8\n")
+      == with_problems("2 of 2", ["reference,problem", "A1,{mismatch}", "0,{mismatch}"])
+    expect run_sheet("decode-all --bound", "reference,code\nA1,2229-3SH4\nA2,2229-3SH4\n")
+      == with_problems("1 of 2", ["reference,problem,rank 1", "A1,,Riverside", "A2,{mismatch},"])
+  })
+}
+
+test "each sheet command takes the lists that its single command does" with scenarios {
+  text = "reference,code\nA1,22AM-FCPQ\n"
+  with_tool(() => {
+    write_file("list", "Elm Park\nOak Hill\n\nRiverside\nOak\u{a0}Hill\n")
+    expect run_sheet("encode-all", text) == bad_list("lines 2 and 5 name the same school")
+    expect run_sheet("decode-all", text) == CommandResult {
+      stdout: "reference,problem,rank 1,rank 2\nA1,,Oak Hill,Elm Park = Oak\u{a0}Hill\n",
+    }
   })
 }

@@ -12,6 +12,7 @@ pub const mismatch = "it was miscopied, or was made with a different reference o
 pub const reference_form = "it should be 1 to 20 ASCII letters, digits, hyphens or slashes"
 pub const malformed_reference = "the reference is missing or malformed"
 pub const repeated_reference = "the reference is on more than one row"
+pub const not_one_code = "the row should have one code and nothing after it"
 
 pub fn misspelling(problem: spelling.Misspelling) -> Text {
   match problem {

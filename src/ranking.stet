@@ -112,22 +112,28 @@ pub spec fn is_printable(preferences: [Preference]) -> Bool {
     and every preference in preferences { is_name(preference.name) }
 }
 
+pub fn format_ranks(preferences: [Preference]) -> List<Text> {
+  claim result == printed_ranks(preferences)
+
+  var ranks = List<Text>()
+  for at, preference in preferences {
+    invariant ranks == printed_ranks(preferences[..at])
+
+    if preference.is_tied and ranks.size > 0 {
+      ranks[ranks.size - 1].add(" = {preference.name}")
+    } else {
+      ranks.push(preference.name)
+    }
+  }
+
+  ranks
+}
+
 // Writes a rank on each line, in the form that `parse_lines` reads.
 pub fn format(preferences: [Preference]) -> Text {
   claim result == printed_ranks(preferences).join("\n") + "\n"
 
-  var text = ""
-  for at, preference in preferences {
-    invariant text == printed_ranks(preferences[..at]).join("\n")
-
-    if at > 0 {
-      text.add(if preference.is_tied { " = " } else { "\n" })
-    }
-
-    text.add(preference.name)
-  }
-
-  text + "\n"
+  format_ranks(preferences).join("\n") + "\n"
 }
 
 // What's printed reads back as the same schools, in the same order and with the same ties.
