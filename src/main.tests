@@ -1,4 +1,5 @@
 // These tests run the real main on a simulated machine.
+import csv
 import shlex
 import unicode
 import server/scenarios { CommandResult, run_command, write_file }
@@ -452,6 +453,85 @@ test "each sheet command takes the lists that its single command does" with scen
     expect run_sheet("encode-all", text) == bad_list("lines 2 and 5 name the same school")
     expect run_sheet("decode-all", text) == CommandResult {
       stdout: "reference,problem,rank 1,rank 2\nA1,,Oak Hill,Elm Park = Oak\u{a0}Hill\n",
+    }
+  })
+}
+
+// References with the same `key` are the same one, and those with none are malformed.
+table DrawnReference | text: Str   | key: Str {
+  small              | "a1"        | "A1"
+  padded             | " A1\u{a0}" | "A1"
+  zero               | "A01"       | "A01"
+  slashed            | "2027/41"   | "2027/41"
+  hyphen             | "-b"        | "-B"
+  heading            | "reference" | "REFERENCE"
+  missing            | ""          | ""
+  broken             | "A,\"\n1"   | ""
+}
+
+table DrawnRank | text: Str {
+  oak           | "oak hill"
+  ash           | " Ashgrove Academy\n"
+  tied          | "Riverside=Elm Park"
+  comma         | "St Mary\u{2019}s, Kew"
+  blank         | " "
+  two_lines     | "Elm Park\nOak Hill\u{1b}"
+}
+
+data DrawnFamily { reference: DrawnReference, ranks: List<DrawnRank>, last: DrawnRank }
+  where ranks.size <= 2 and last is not :blank
+
+type DrawnSheet = List<DrawnFamily> where it.size <= 6
+
+fn DrawnFamily.cells(self) -> List<Text> { (@ranks + [@last]).map(rank => "{rank.text}") }
+
+test "every family in a sheet gets what the single commands give it" (
+  families: DrawnSheet,
+  is_bound: Bool,
+) with scenarios {
+  var text = "reference\n"
+  for family in families {
+    csv.add_exact_row(edit text, ["{family.reference.text}"] + family.cells(), ',')
+  }
+
+  flag = if is_bound { "--bound" } else { "" }
+  with_tool(() => {
+    encoded = run_sheet("encode-all {flag}", text)
+    decoded = run_sheet("decode-all {flag}", encoded.stdout)
+    codes = csv.rows(encoded.stdout, ',')
+    rankings = csv.rows(decoded.stdout, ',')
+    expect codes.size == families.size + 1
+
+    var problem_count = 0
+    for at, family in families {
+      written = "{family.reference.text}"
+      option = if is_bound { "--family '{written}'" } else { "" }
+      single = run_command("encode list {option} -- {shlex.join(family.cells())}")
+      problem = if family.reference.key == "" {
+        "the reference is missing or malformed"
+      } else if families.count(other => other.reference.key == family.reference.key) > 1 {
+        "the reference is on more than one row"
+      } else {
+        "{single.stderr.trim_prefix("choices: ranking refused: ").trim()}"
+      }
+
+      line = rankings[at + 1]
+      expect line[0] == written and line.size == rankings[0].size
+      if problem == "" {
+        code = "{single.stdout.trim()}"
+        expect codes[at + 1] == [written, code, ""] and line[1] == ""
+        expect line[2..].join("\n").trim()
+          == run_command("decode list {option} {code}").stdout.trim()
+      } else {
+        problem_count += 1
+        expect codes[at + 1] == [written, "", problem]
+        expect line[1] != "" and line[2..].all(rank => rank == "")
+      }
+    }
+
+    for outcome in [encoded, decoded] {
+      expect outcome.exit_code == min(problem_count, 1)
+      expect outcome.stderr.contains(" {problem_count} of {families.size} ") == (problem_count > 0)
     }
   })
 }
