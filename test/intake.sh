@@ -1,0 +1,51 @@
+#!/bin/sh
+# Runs the built program, $PROGRAM, in an empty folder, on a sheet of 100,000 families.
+set -eu
+
+# Runs a command with its output in `out`, and checks its exit code and its message.
+expect_exit() {
+  expected_code=$1
+  expected_message=$2
+  shift 2
+  code=0
+  "$@" > out 2> err || code=$?
+  if [ "$code" != "$expected_code" ] || ! grep -qF -- "$expected_message" err; then
+    echo "expected exit code $expected_code and '$expected_message', but got $code: $(cat err)"
+    exit 1
+  fi
+}
+
+# Each family has the longest ranking that this list allows: 22 ranks, of which the last is a tie.
+seq 0 99 | sed 's/^/School /' > schools
+awk 'BEGIN {
+  print "reference"
+  for (family = 0; family < 100000; family++) {
+    row = "2027/" family
+    for (at = 0; at < 23; at++) row = row (at < 22 ? "," : " = ") "School " (family + 7 * at) % 100
+    print row
+  }
+}' > sheet
+
+"$PROGRAM" encode-all schools sheet --bound > codes
+"$PROGRAM" decode-all schools codes --bound > rankings
+sed '1s/.*/reference/; s/,,/,/' rankings | cmp - sheet
+
+expect_exit 1 '100000 of 100000 families' "$PROGRAM" decode-all schools codes
+[ "$(grep -c 'different reference' out)" = 100000 ]
+
+# Lost output matters more than the rows' problems.
+if [ -w /dev/full ]; then
+  expect_exit 3 'the output is incomplete' sh -c '"$PROGRAM" decode-all schools codes > /dev/full'
+fi
+
+# The reader goes away after the first line.
+{ "$PROGRAM" encode-all schools sheet 2> err || echo $? > status; } | head -n 1 > out
+[ "$(cat status)" = 3 ]
+
+sed '2s/,/,"/; $s/$/,"x"/' sheet > misquoted
+expect_exit 2 'begins on line 2 ' "$PROGRAM" encode-all schools misquoted
+[ ! -s out ]
+
+sed 's|^2027/[0-9]*|A1|' sheet > repeated
+expect_exit 1 '100000 of 100000 families' "$PROGRAM" encode-all schools repeated
+[ "$(grep -cx 'A1,,the reference is on more than one row' out)" = 100000 ]
