@@ -335,7 +335,8 @@ pub proof fn mixed_up_reference_is_rejected(
 
 // A bound code holds whatever the plain one does, in the same form and length.
 pub proof fn binding_keeps_the_form(given: [Preference], directory: Directory, family: Reference) {
-  claim (encode(given, directory, family) fails _) == (encode(given, directory) fails _)
+  claim if encode(given, directory) returns _ { not (encode(given, directory, family) fails _) }
+  claim if encode(given, directory, family) returns _ { not (encode(given, directory) fails _) }
   claim if encode(given, directory, family) returns bound
       and encode(given, directory) returns plain {
     bound.size == plain.size and spelling.is_well_formed(bound)

@@ -63,13 +63,15 @@ fn explain(problem: csv.ParseError, text: Str) -> SheetError {
 // Returns where the first cell begins that goes on after its closing quote. The CSV reader gives
 // that quote's line, but if a quote was left open, it's the next one in the file, however far on.
 fn line_of_overrun_cell(text: Str) -> Int {
-  var line = 1, opened_on = 1
-  for at, piece in text.split('"').list() {
-    // The pieces at even places are outside quotes. An empty one is the middle of a doubled quote.
-    is_between_cells = at % 2 == 0 and not piece.is_empty()
-    if is_between_cells and at > 0 and piece[0] is not ',' | '\r' | '\n' { return opened_on }
-    line += piece.count("\n")
-    if is_between_cells { opened_on = line }
+  var is_quoted = false, cell_start = 0
+  for at, byte in text.bytes {
+    if byte == '"' { is_quoted = not is_quoted }
+    if is_quoted or byte == '"' { continue }
+    if byte is ',' | '\r' | '\n' {
+      cell_start = at + 1
+    } else if text.get(at - 1) == '"' {
+      return 1 + text.bytes[..cell_start].count(earlier => earlier == '\n')
+    }
   }
 
   panic("the CSV reader found such a cell")
