@@ -116,9 +116,7 @@ pub fn format_ranks(preferences: [Preference]) -> List<Text> {
   claim result == printed_ranks(preferences)
 
   var ranks = List<Text>()
-  for at, preference in preferences {
-    invariant ranks == printed_ranks(preferences[..at])
-
+  for preference in preferences {
     if preference.is_tied and ranks.size > 0 {
       ranks[ranks.size - 1].add(" = {preference.name}")
     } else {

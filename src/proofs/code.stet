@@ -13,6 +13,8 @@ pub proof fn fingerprint_changes_check(data_groups: [Int], a: Fingerprint, b: Fi
   if data_groups.last() is some(last) {
     spec front = data_groups[..data_groups.size - 1]
     fingerprint_changes_check(front, a, b)
+
+    // Two checks that differ still differ after one more group.
     step_keeps_apart(check_of(front, a) + last, check_of(front, b) + last)
   }
 }

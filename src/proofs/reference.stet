@@ -5,15 +5,12 @@ pub proof fn slip_changes_offset(key: [u8], copied: [u8], slip: Slip) {
   claim offset_of(key) != offset_of(copied)
 
   match slip {
-    :changed(at) => {
-      prove copied[at] != key[at]
-      prove remainder_of(key[..at + 1]) != remainder_of(copied[..at + 1])
-      same_ending_keeps_apart(key, copied, key.size - at - 1)
-    }
+    :changed(at) => same_ending_keeps_apart(key, copied, key.size - at - 1)
     :swapped(at) => {
       swap_changes_remainder(key[..at], key[at], key[at + 1])
-      prove key[..at + 2] == key[..at] + [key[at], key[at + 1]]
       prove copied[..at + 2] == key[..at] + [key[at + 1], key[at]]
+
+      // The remainders differ just after the swap, and the rest is the same.
       same_ending_keeps_apart(key, copied, key.size - at - 2)
     }
     :lost_an_end => lost_end_changes_offset(key, copied)
@@ -34,8 +31,6 @@ proof fn swap_changes_remainder(front: [u8], first: u8, second: u8) {
 
   prove remainder_of(front + [first]) == (remainder_of(front) * base + first) % prime
   prove remainder_of(front + [second]) == (remainder_of(front) * base + second) % prime
-  prove (front + [first, second])[..front.size + 1] == front + [first]
-  prove (front + [second, first])[..front.size + 1] == front + [second]
 }
 
 // This holds because the prime has no factor in common with the base.
@@ -47,6 +42,5 @@ proof fn same_ending_keeps_apart(a: [u8], b: [u8], size: Int) {
 
   if size > 0 {
     same_ending_keeps_apart(a[..a.size - 1], b[..b.size - 1], size - 1)
-    prove a[a.size - 1] == b[b.size - 1]
   }
 }
