@@ -12,7 +12,7 @@ Build it with `stet build`, which writes tmp/main. Then:
     Riverside = Elm Park
     St Mary's, Kew
     $ tmp/main decode example/schools.txt 2ADW-J5F7
-    choices: code rejected: it was miscopied, or was made with a different list of schools
+    choices: code rejected: it was miscopied, or was made with a different reference or list of schools
 
 - **The list of schools** is a UTF-8 file with one name on each line. Both offices need the same
   names, in any order. If a school is added, removed or renamed, keep the old list for the old codes.
@@ -30,8 +30,9 @@ Build it with `stet build`, which writes tmp/main. Then:
   codes, and mend a copy for new ones.
 - **A code** is up to 10 groups of 4 characters, and its last group is the check. It never has 0, 1,
   I, L, O or U. Type it exactly, with its capitals and hyphens.
-- **The exit code** is 1 for a refused ranking or a rejected code, 2 for a bad command line or a
-  list or input that can't be used, and 3 if the output couldn't be written.
+- **The exit code** is 1 for a refused ranking, a rejected code or a sheet in which some rows have
+  problems. It's 2 for a bad command line or reference, or a list, sheet or input that can't be used,
+  and 3 if the output couldn't be written.
 
 A longer list leaves room for fewer choices:
 
@@ -39,10 +40,51 @@ A longer list leaves room for fewer choices:
 |-|-|-|-|-|-|
 | Most schools in a ranking | all | 23 | 17 | 16 | 12 |
 
+## Binding a code to its family
+
+With `--family`, a code is *bound* to the family's reference, so it's rejected if it's typed against
+another family's form. Without it, a code is *plain*.
+
+    $ tmp/main encode example/schools.txt --family 2027/41 Riverside
+    2229-7Q5N
+    $ tmp/main decode example/schools.txt --family 2027/41 2229-7Q5N
+    Riverside
+
+- **A reference** is 1 to 20 ASCII letters, digits, hyphens or slashes. Case and the spaces around it
+  don't count, but leading zeros do.
+- **A bound code** has the same form and length as the plain one, and holds as many choices. Nothing
+  in it shows that it's bound, so offices have to agree on which kind they use.
+- It's always rejected with no reference, or if its reference has one character changed or two
+  neighbours swapped. A plain code is always rejected with a reference. **Other wrong references may
+  pass, about once in 800,000.**
+
+## A whole intake
+
+    $ tmp/main encode-all example/schools.txt example/sheet.csv --bound > codes.csv
+    $ cat codes.csv
+    reference,code,problem
+    2027/0041,2ADV-K35R,
+    2027/41,2229-7Q5N,
+    $ tmp/main decode-all example/schools.txt codes.csv --bound
+    reference,problem,rank 1,rank 2,rank 3
+    2027/0041,,Oak Hill,Riverside = Elm Park,"St Mary's, Kew"
+    2027/41,,Riverside,,
+
+- **A sheet** is a UTF-8 CSV file. Its first row is a heading that begins with `reference`. Each later
+  row is a family's reference, and then one rank in each cell for `encode-all`, or the code for
+  `decode-all`. With `--bound`, each code is bound to its row's reference.
+- **A row with a problem** gets the reason, and no code or ranks. The others go on, and standard error
+  counts them, as in `2 of 5 families`. A reference that's on several rows is a problem on each.
+- **A sheet is refused,** with no output, if it can't be read, lacks the heading, or has a stray or
+  unclosed quote. NOTES.md has the exact rules.
+- **In a spreadsheet, import every column as text.** Cells are printed as they were written, and a
+  spreadsheet may otherwise drop a reference's leading zeros, make it a date or run it as a formula.
+- 100,000 families take a second or two.
+
 ## What's proved
 
-These hold for every list and ranking. Two lists are the same if they have the same names, in any
-order or letter case.
+These hold for every list and ranking, and for both plain and bound codes. Two lists are the same if
+they have the same names, in any order or letter case.
 
 - **Reading a ranking** gives every school that was written, in order, tied just where there's an
   `=`. It fails only for a missing name, and gives the first such rank (src/ranking.stet).
@@ -53,10 +95,16 @@ order or letter case.
   shows nothing. The problems above come first, and then the first line at fault (src/directory.stet).
 - **Finding a school.** A name finds the school that it looks like, and never another. One that looks
   like none, or shows nothing, is unknown (src/directory.stet).
-- **The round trip.** A code that `encode` made is never rejected with the same list. What `decode`
-  prints for it has the school that each written name looks like, in the same order and with the
-  same ties, spelled as that office's list spells it (src/codec.stet, as are the next five).
-- **A slip.** That code with any one character changed, dropped or added is rejected.
+- **The round trip.** A code that `encode` made is never rejected with the same list and the same
+  reference, or none if it's plain. What `decode` prints for it has the school that each written name
+  looks like, in the same order and with the same ties, spelled as that office's list spells it
+  (src/codec.stet, as are the next seven).
+- **A slip.** That code with any one character changed, dropped or added is rejected, with that list
+  and reference.
+- **A wrong reference.** With the same list, a plain code is rejected with any reference, and a bound
+  one with none. So is a bound code whose reference, once its case and the spaces around it are set
+  aside, has one character changed, two neighbours swapped, or one dropped or added at either end.
+- **A bound code** is made for the same rankings as a plain one, and has the same form and length.
 - **A refusal.** Once it's read, a ranking is refused exactly when it's empty, begins with a tie,
   names an unknown school, repeats one or is too long. So no new code names two schools that look
   alike.
@@ -67,10 +115,19 @@ order or letter case.
   first unknown school comes before the first repeat, and that comes before the length. Turning it
   into a message is only tested.
 - **The size.** A code has at most 49 characters.
-- **The commands.** One that succeeds has printed just that code or ranking, for the list and input
-  that it read, and exits with 0. It fails only if one of the steps above does, or reading or writing
-  does, and then never exits with 0. A refusal or a rejection prints nothing to standard output
-  (src/main.stet).
+- **A reference** is accepted exactly when it has the form above (src/reference.stet).
+- **A sheet's families** are all the rows after the first that the CSV library finds, apart from blank
+  ones, in order and with every cell but the blank ones at the end (src/sheet.stet).
+- **Each family gets one row,** in order, with its reference as written. That has the code or the ranks
+  that the single command gives for its own cells, and with `--bound` its own reference. It has none
+  exactly when the reference is malformed or repeated, `decode-all` finds anything but one code, or
+  the single command would fail. Those are the rows that are counted (src/intake.stet). The problem
+  that such a row shows, and turning the rows into CSV, are only tested.
+- **The commands.** One that succeeds has printed just that code, that ranking or those rows, for the
+  list, reference and input that it read, and exits with 0. It fails only if one of the steps above
+  does, a row has a problem, or reading or writing fails, and then never exits with 0. If rows have
+  problems, all the rows are still printed. Any other failure, but for lost output, prints nothing to
+  standard output (src/main.stet).
 
 ## Where the proofs stop
 
@@ -87,13 +144,17 @@ order or letter case.
 
 - Printed codes keep their meaning. The tests pin codes from lists in ASCII, with accents, with ß and
   in several other scripts. They also pin how each character is folded on its own, whether it's
-  typed whole or in parts.
+  typed whole or in parts, and some bound codes.
 - Which names look alike. The tests try every character, and drawn spellings of names that are close.
 - Reading the command line, and which exit code each failure has.
 - The messages, including the names and numbers that they show, and the place that's pointed out in
   a rejected code.
-- A command reports a bad list first, then a missing name, and then any other problem.
+- A command reports a bad `--family` first, then a bad list, then a bad sheet or a missing name, and
+  then any other problem.
+- Which sheets are refused, the line that's given for a quote, and the headings that are printed.
 - The table above, which is what "too long" comes to.
 - Any two changed characters, which includes two that were swapped, get a code rejected.
 - A code is rejected with a different list. That isn't certain: about 1 wrong list in 800,000 passes
   the check, as does about 1 in 800,000 badly garbled codes. Either can then give a wrong ranking.
+- Other wrong references are rejected. That isn't certain either. The tests count how often
+  references that are numbered in a run would pass for each other.
