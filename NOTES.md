@@ -1,7 +1,10 @@
 # Notes
 
 ## Open questions
-None.
+- Should a code with only one letter be read when that letter is small? The ticket on small letters
+  asks for it. But `2229-3v96` is the printed `2229-3V96` with one character changed, which SPEC.md
+  and rule 2 say must be rejected, and the ticket doesn't name that rule. So it's still rejected. To
+  allow it, the owner would have to say that a letter's case alone isn't a change.
 
 ## Rules that must always hold
 1. A family gets back the ranking that it gave: every school, in the same order, with the same ties.
@@ -24,11 +27,19 @@ None.
 10. A bound code has the form and length of the plain one, and rules 1 to 8 hold for it too.
 11. Every family in a sheet gets exactly one row, in order, with its own code or ranking, just as the
     single command gives it, or a problem.
+12. A code that's read in small letters gives the very ranking that its capitals give.
+13. Codes are printed in capitals, and one that's typed as it was printed gets the answer that it
+    always has.
 
 ## Other rules
 - Printed codes must keep their meaning, so the alphabet, the check, the packing, the way that the
   list is sorted and fingerprinted, and the way that a reference goes into the check can't change.
-- A small letter, a space or a missing hyphen in a code is a slip, though it could be read safely.
+- A code whose letters are all small gets the answer of its capitals: the same ranking, or the same
+  reason and place. Small letters are a to z, and capitals A to Z. Nothing else is read as either.
+- The exception is a code with only one letter, whose capital would give a ranking. By rule 2 it's
+  rejected, and the small letter is pointed out. If its capital is rejected, it gets that reason.
+- In a code that has a capital, a small letter is a slip. So is a space or a missing hyphen in any
+  code, though they could be read safely.
 - A code has at most 10 groups of 4 characters. A ranking that needs more is too long.
 - One check group is enough. README.md gives its limit: about 1 wrong list in 800,000 passes, and
   so does about 1 wrong reference in 800,000.
