@@ -54,22 +54,46 @@ fn is_rejected(text: [u8], list: Schools, family: Reference?) -> Bool {
   false
 }
 
-test "any character changed, dropped or added gets a code rejected" {
-  directory = numbered_schools(100)
-  family = each(none, family_of("2027/0041"))
-  text = encode(random_ranking(directory.list, each(1, 5, 23), 1), directory, family)
+fn expect_slips_rejected(text: Str, list: Schools, family: Reference?) {
   characters = List.filled_by(128, byte => "{Char(u8(byte))}") + ["É", "Ａ", "‐", "\u{200b}"]
   for at in 0..=text.size {
     for added in characters {
-      expect is_rejected(concat([text[..at], added, text[at..]]), directory.list, family)
+      expect is_rejected(concat([text[..at], added, text[at..]]), list, family)
     }
 
     if at == text.size { break }
     for changed in characters + [""] {
       copied = concat([text[..at], changed, text[at + 1..]])
-      expect is_rejected(copied, directory.list, family) == (copied != text.bytes)
+      expect is_rejected(copied, list, family) == (copied != text.bytes)
     }
   }
+}
+
+test "any character changed, dropped or added gets a code rejected" {
+  directory = numbered_schools(100)
+  family = each(none, family_of("2027/0041"))
+  text = encode(random_ranking(directory.list, each(1, 5, 23), 1), directory, family)
+  expect_slips_rejected(text, directory.list, family)
+}
+
+fn letter_count(text: Str) -> Int { text.bytes.count(byte => byte.is_letter()) }
+
+// Returns a code that has just `count` letters, and the family that it's bound to.
+fn code_with_letters(count: Int, directory: Directory) -> (Text, Reference?) {
+  given = [Preference { name: directory.list.names[0], is_tied: false }]
+  for number in 0..10_000 {
+    family = family_of("{number}")
+    text = encode(given, directory, family)
+    if letter_count(text) == count { return (text, family) }
+  }
+
+  panic("some reference gives such a code")
+}
+
+test "any slip gets a code rejected, even one that leaves it with no capitals" {
+  directory = numbered_schools(5)
+  (text, family) = code_with_letters(each(0, 1, 2), directory)
+  expect_slips_rejected(text, directory.list, family)
 }
 
 test "any two characters swapped get a code rejected" {
