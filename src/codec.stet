@@ -116,8 +116,21 @@ pub fn encode(preferences: [Preference], directory: Directory, family: Reference
   code.seal(groups, fingerprint_for(directory.list, family))
 }
 
-// Each name is spelled as it is in the list.
+// Takes a code in capitals or in small letters. Each name is spelled as it is in the list.
 pub fn decode(text: [u8], list: Schools, family: Reference? = none) -> List<Preference> {
+  if not spelling.is_in_small_letters(text) { return decode_as_printed(text, list, family) }
+  preferences = decode_as_printed(text.upper_ascii(), list, family)
+
+  // With only one letter, this is a printed code with one character changed, which is a slip. It's
+  // tested last, so that any other fault gets the reason that it would in capitals.
+  if spelling.find_lone_small_letter(text) is some(at) {
+    fail spelling.Misspelling.foreign_character(at + 1)
+  }
+
+  preferences
+}
+
+fn decode_as_printed(text: [u8], list: Schools, family: Reference?) -> List<Preference> {
   claim if succeeds { code.passes_check(text, fingerprint_for(list, family)) }
 
   // An old code may name two schools that look alike, but never one line of the list twice.

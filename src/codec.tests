@@ -96,6 +96,42 @@ test "any slip gets a code rejected, even one that leaves it with no capitals" {
   expect_slips_rejected(text, directory.list, family)
 }
 
+fn expect_small_letters_read(given: [Preference], directory: Directory, family: Reference?) {
+  small = encode(given, directory, family).lower_ascii()
+  if letter_count(small) == 1 {
+    expect decode(small, directory.list, family) fails spelling.Misspelling(
+      :foreign_character(position)
+    ) and small.bytes[position - 1].is_letter()
+  } else {
+    expect decode(small, directory.list, family) == given
+  }
+}
+
+test "a code comes back from small letters, unless it has only one letter" (
+  count: ListSize,
+  size: RankingSize,
+  seed: u64,
+) {
+  directory = numbered_schools(count)
+  given = random_ranking(directory.list, min(size, count), seed)
+  expect_small_letters_read(given, directory, none)
+  expect_small_letters_read(given, directory, family_of("{seed}"))
+}
+
+test "so does a short code, which often has few letters" {
+  directory = numbered_schools(5)
+  given = ranking.parse(["School 0"])
+  for number in 0..1000 {
+    expect_small_letters_read(given, directory, family_of("{number}"))
+  }
+}
+
+test "any slip in a code that's typed in small letters gets it rejected" {
+  directory = numbered_schools(5)
+  (text, family) = code_with_letters(each(2, 3, 4), directory)
+  expect_slips_rejected(text.lower_ascii(), directory.list, family)
+}
+
 test "any two characters swapped get a code rejected" {
   directory = numbered_schools(100)
   family = each(none, family_of("2027/0041"))

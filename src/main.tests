@@ -186,6 +186,65 @@ test "any slip in a code that's typed without quotes gets the code rejected" wit
   })
 }
 
+fn foreign_at(position: Int) -> Text { messages.misspelling(:foreign_character(position)) }
+
+test "a code in small letters gives the ranking that its capitals give" with scenarios {
+  with_tool(() => {
+    expect run_command("decode list 2adv-j5f7") == CommandResult { stdout: example }
+    expect run_command("decode list --family b-7 2adv-2s34") == CommandResult { stdout: example }
+  })
+}
+
+test "a code in small letters is rejected for the reason that its capitals are" with scenarios {
+  (typed, reason) = each(
+    ("2adw-j5f7", "{messages.mismatch}"),
+    ("2adv-2s34", "{messages.mismatch}"),
+    ("--family b-7 2adv-j5f7", "{messages.mismatch}"),
+    ("2adv-j5fo", foreign_at(9)),
+    ("2adv j5f7", foreign_at(5)),
+    ("' 2adv-j5f7'", foreign_at(1)),
+    ("'2adv-j5f7 '", foreign_at(10)),
+    ("2advj5f7", messages.misspelling(:wrong_size(1))),
+    ("2adv-j5f", messages.misspelling(:wrong_size(2))),
+  )
+  with_tool(() => {
+    expect run_command("decode list {typed}") == rejected(reason)
+    expect run_command("decode list {typed.upper_ascii().replace("--FAMILY", "--family")}")
+      == rejected(reason)
+  })
+}
+
+test "a code with both capitals and small letters is rejected" with scenarios {
+  with_tool(() => {
+    expect run_command("decode list 2ADV-j5f7") == rejected(foreign_at(6))
+    expect run_command("decode list 2adv-J5F7") == rejected(foreign_at(2))
+    expect run_command("decode list 2adv-j5fO") == rejected(foreign_at(2))
+    expect run_command("decode list 2adv J5F7") == rejected(foreign_at(2))
+  })
+}
+
+// The first is a long s, whose capital is S, and the second is the Kelvin sign.
+test "no other character is read as a small letter or a capital" with scenarios {
+  other = each("\u{17f}", "\u{212a}", "ｓ", "É")
+  with_tool(() => {
+    expect run_command("decode list --family b-7 2adv-2{other}34") == rejected(foreign_at(7))
+  })
+}
+
+test "a code's only letter has to be a capital, since one changed character is a slip"
+    with scenarios {
+  with_tool(() => {
+    expect run_command("decode list --family A8 2229-3V96")
+      == CommandResult { stdout: "Riverside\n" }
+    expect run_command("decode list --family A8 2229-3v96") == rejected(foreign_at(7))
+
+    // These would be rejected in capitals too, so they get that reason.
+    expect run_command("decode list --family A9 2229-3v96") == rejected(messages.mismatch)
+    expect run_command("decode list --family A8 2229-3w96") == rejected(messages.mismatch)
+    expect run_command("decode list --family A8 2229-3v90") == rejected(foreign_at(9))
+  })
+}
+
 test "the other office's list may be in another order, but must have the same schools"
     with scenarios {
   with_tool(() => {
@@ -443,6 +502,36 @@ test "a bound sheet rejects plain codes, and codes on the wrong row" with scenar
       == with_problems("2 of 2", ["reference,problem", "A1,{mismatch}", "0,{mismatch}"])
     expect run_sheet("decode-all --bound", "reference,code\nA1,2229-3SH4\nA2,2229-3SH4\n")
       == with_problems("1 of 2", ["reference,problem,rank 1", "A1,,Riverside", "A2,{mismatch},"])
+  })
+}
+
+test "each code in a sheet may be in capitals or in small letters" with scenarios {
+  text = "reference,code\nA1,223a-wcck\nA2,2ADV-J5F7\nA3,2229-w9x8\nA4,223a-WCCK\nA5,223awcck\n"
+    + "A6,223a-wcck \n"
+  with_tool(() => {
+    expect run_sheet("decode-all", text) == with_problems("3 of 6", [
+      "reference,problem,rank 1,rank 2,rank 3",
+      "A1,,Elm Park,Oak Hill,",
+      `A2,,Oak Hill,Riverside = Elm Park,"St Mary's, Kew"`,
+      "A3,,Riverside,,",
+      "A4,\"{foreign_at(4)}\",,,",
+      `A5,"group 1 should have 4 characters, with one hyphen between groups",,,`,
+      "A6,\"{foreign_at(10)}\",,,",
+    ])
+  })
+}
+
+test "a bound sheet may have its codes in small letters" with scenarios {
+  text = "reference,code\n2027/0041,2adv-k35r\n2027/41,2229-7q5n\n2027/42,2229-7q5n\n"
+  with_tool(() => {
+    expect run_sheet("decode-all --bound", text) == with_problems("1 of 3", [
+      "reference,problem,rank 1,rank 2,rank 3",
+      `2027/0041,,Oak Hill,Riverside = Elm Park,"St Mary's, Kew"`,
+      "2027/41,,Riverside,,",
+      "2027/42,\"{messages.mismatch}\",,,",
+    ])
+    expect run_sheet("decode-all --bound", "reference,code\nA8,2229-3v96\n")
+      == with_problems("1 of 1", ["reference,problem", "A8,\"{foreign_at(7)}\""])
   })
 }
 

@@ -104,3 +104,16 @@ fn read_group(text: [u8], index: Size) -> Group {
 fn read_digit(symbol: u8) -> Digit {
   digit_of(symbol) else panic("the text was checked to have only symbols in its groups")
 }
+
+fn is_small(byte: u8) -> Bool { byte is 'a'..='z' }
+
+// Whether the text has letters, and they're all small.
+pub fn is_in_small_letters(text: [u8]) -> Bool {
+  text.any(is_small) and not text.any(byte => byte is 'A'..='Z')
+}
+
+// Returns the index of the text's small letter, if it has just one.
+pub fn find_lone_small_letter(text: [u8]) -> Int? {
+  first = try text.find_where(is_small)
+  if text.find_last_where(is_small) == first { first } else { none }
+}

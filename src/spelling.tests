@@ -25,3 +25,13 @@ test "a group of the wrong size is pointed out" {
   expect read("2223-2232-ZZZ") fails :wrong_size(3)
   expect read("2223-2232-") fails :wrong_size(3)
 }
+
+test "small letters are a to z, and capitals are A to Z" {
+  byte = u8(each(0..256))
+  expect is_in_small_letters([byte]) == "abcdefghijklmnopqrstuvwxyz".bytes.has(byte)
+  expect is_in_small_letters(['a', byte]) != "ABCDEFGHIJKLMNOPQRSTUVWXYZ".bytes.has(byte)
+}
+
+expect find_lone_small_letter("2229-3v96") == 6
+expect find_lone_small_letter("2229-3vv6") is none
+expect find_lone_small_letter("2229-3396") is none
