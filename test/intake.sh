@@ -30,6 +30,10 @@ awk 'BEGIN {
 "$PROGRAM" decode-all schools codes --bound > rankings
 sed '1s/.*/reference/; s/,,/,/' rankings | cmp - sheet
 
+LC_ALL=C tr A-Z a-z < codes > small
+"$PROGRAM" decode-all schools small --bound > from_small
+cmp from_small rankings
+
 expect_exit 1 '100000 of 100000 families' "$PROGRAM" decode-all schools codes
 [ "$(grep -c 'different reference' out)" = 100000 ]
 

@@ -24,6 +24,7 @@ diff ranking decoded
 expect_failure 1 'code rejected' "$PROGRAM" decode schools "${printed%?}"
 expect_failure 1 'code rejected' "$PROGRAM" decode schools "$(printf '%s\377' "${printed%?}")"
 expect_failure 1 'code rejected' "$PROGRAM" decode schools "$(yes ZZZZ | head -n 10000 | paste -sd- -)"
+expect_failure 1 'miscopied' "$PROGRAM" decode schools "$(yes zzzz | head -n 10000 | paste -sd- -)"
 
 cp schools everything
 expect_failure 1 'it names 100000 schools' "$PROGRAM" encode schools < everything
