@@ -90,7 +90,10 @@ fn look_up(preferences: [Preference], directory: Directory) -> List<Choice> {
 
 // The code is bound to `family`, or is plain if that's none.
 pub fn encode(preferences: [Preference], directory: Directory, family: Reference? = none) -> Text {
-  claim if succeeds { result.size <= max_code_size }
+  claim if succeeds {
+    result.size <= max_code_size and not spelling.has_small_letter(result)
+  }
+
   claim if succeeds {
     look_up(preferences, directory) returns choices
       and is_code_of(result, choices, directory.list, family)
@@ -118,6 +121,26 @@ pub fn encode(preferences: [Preference], directory: Directory, family: Reference
 
 // Takes a code in capitals or in small letters. Each name is spelled as it is in the list.
 pub fn decode(text: [u8], list: Schools, family: Reference? = none) -> List<Preference> {
+  // An old code may name two schools that look alike, but never one line of the list twice.
+  claim if succeeds { is_well_formed(result, list) and are_different(result) }
+  claim if succeeds {
+    every preference in result { list.names.has(preference.name) }
+  }
+
+  // A text gives a ranking only if it's that ranking's own code, as printed or in small letters.
+  claim if succeeds {
+    decode_as_printed(text.upper_ascii(), list, family) returns back and back == result
+  }
+
+  claim if succeeds {
+    code.passes_check(spelling.in_capitals(text), fingerprint_for(list, family))
+  }
+
+  // Neither a mixture of cases nor a lone small letter is ever read.
+  claim if succeeds and spelling.has_small_letter(text) {
+    spelling.has_two_small_letters(text) and not spelling.has_capital(text)
+  }
+
   if not spelling.is_in_small_letters(text) { return decode_as_printed(text, list, family) }
   preferences = decode_as_printed(text.upper_ascii(), list, family)
 
@@ -132,8 +155,6 @@ pub fn decode(text: [u8], list: Schools, family: Reference? = none) -> List<Pref
 
 fn decode_as_printed(text: [u8], list: Schools, family: Reference?) -> List<Preference> {
   claim if succeeds { code.passes_check(text, fingerprint_for(list, family)) }
-
-  // An old code may name two schools that look alike, but never one line of the list twice.
   claim if succeeds { is_well_formed(result, list) and are_different(result) }
   claim if succeeds {
     every preference in result { list.names.has(preference.name) }
@@ -288,7 +309,7 @@ pub proof fn slip_is_rejected(
   require schools.are_same(directory.list, other)
   claim if encode(given, directory, family) returns text
       and code.is_slip(text, copied, at, removed, added) {
-    decode(copied, other, family) fails _
+    not (decode(copied, other, family) returns _)
   }
 
   schools.same_lists_agree(directory.list, other)
@@ -300,7 +321,78 @@ pub proof fn slip_is_rejected(
       packing.packed(choices, directory.list.names.size),
       fingerprint_for(directory.list, family),
     )
-    code.slip_fails_check(text, copied, at, removed, added, fingerprint_for(directory.list, family))
+    code.slip_passes_only_by_one_small_letter(
+      text,
+      copied,
+      at,
+      removed,
+      added,
+      fingerprint_for(directory.list, family),
+    )
+  }
+}
+
+// A code in small letters gets the answer of its capitals, unless that would let a slip through.
+pub proof fn small_letters_read_as_capitals(
+  small: [u8],
+  capitals: [u8],
+  list: Schools,
+  family: Reference?,
+) {
+  require spelling.is_small_copy(small, capitals)
+  claim if decode(small, list, family) returns back {
+    decode(capitals, list, family) returns wanted and back == wanted
+  }
+
+  claim if decode(capitals, list, family) fails wanted {
+    decode(small, list, family) fails reason and identical(reason, wanted)
+  }
+
+  claim if decode(capitals, list, family) returns _ {
+    (decode(small, list, family) fails _)
+      == (spelling.has_small_letter(small) and not spelling.has_two_small_letters(small))
+  }
+}
+
+// A text with a capital, or with no small letter, is taken just as it is.
+pub proof fn other_codes_read_as_printed(text: [u8], list: Schools, family: Reference?) {
+  require spelling.has_capital(text) or not spelling.has_small_letter(text)
+  claim if decode_as_printed(text, list, family) returns wanted {
+    decode(text, list, family) returns back and back == wanted
+  }
+
+  claim if decode_as_printed(text, list, family) fails wanted {
+    decode(text, list, family) fails reason and identical(reason, wanted)
+  }
+}
+
+// A clerk who types in small letters has slips caught too. The only one that gets through is the
+// one that gives the printed code itself.
+pub proof fn slip_in_small_letters_is_rejected(
+  given: [Preference],
+  directory: Directory,
+  other: Schools,
+  family: Reference?,
+  small: [u8],
+  copied: [u8],
+  at: Int,
+  removed: Int,
+  added: [u8],
+) {
+  require schools.are_same(directory.list, other), code.is_slip(small, copied, at, removed, added)
+  claim if encode(given, directory, family) returns text
+      and spelling.is_small_copy(small, text)
+      and copied != text.bytes {
+    decode(copied, other, family) fails _
+  }
+
+  schools.same_lists_agree(directory.list, other)
+  if encode(given, directory, family) returns text
+      and look_up(given, directory) returns choices
+      and spelling.is_small_copy(small, text) {
+    spec fingerprint = fingerprint_for(directory.list, family)
+    code.sealed_code_opens(text, packing.packed(choices, directory.list.names.size), fingerprint)
+    code.slip_passes_only_by_case(text, small, copied, at, removed, added, fingerprint)
   }
 }
 

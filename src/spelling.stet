@@ -105,15 +105,43 @@ fn read_digit(symbol: u8) -> Digit {
   digit_of(symbol) else panic("the text was checked to have only symbols in its groups")
 }
 
+pub spec fn has_small_letter(text: [u8]) -> Bool {
+  any byte in text { 'a' <= byte <= 'z' }
+}
+
+pub spec fn has_capital(text: [u8]) -> Bool {
+  any byte in text { 'A' <= byte <= 'Z' }
+}
+
+pub spec fn has_two_small_letters(text: [u8]) -> Bool {
+  any later in 0..text.size {
+    'a' <= text[later] <= 'z' and any earlier in 0..later { 'a' <= text[earlier] <= 'z' }
+  }
+}
+
+pub spec fn in_capitals(text: [u8]) -> [u8] { text.map(byte => byte.upper_ascii()) }
+
+// Whether `small` has no capitals, and is `capitals` but for having a to z in place of A to Z.
+pub spec fn is_small_copy(small: [u8], capitals: [u8]) -> Bool {
+  not has_capital(small) and small.size == capitals.size and every at in 0..small.size {
+    Int(capitals[at]) == if 'a' <= small[at] <= 'z' { Int(small[at]) - 32 } else { Int(small[at]) }
+  }
+}
+
 fn is_small(byte: u8) -> Bool { byte is 'a'..='z' }
 
 // Whether the text has letters, and they're all small.
 pub fn is_in_small_letters(text: [u8]) -> Bool {
+  claim result == (has_small_letter(text) and not has_capital(text))
+
   text.any(is_small) and not text.any(byte => byte is 'A'..='Z')
 }
 
 // Returns the index of the text's small letter, if it has just one.
 pub fn find_lone_small_letter(text: [u8]) -> Int? {
+  claim (result is not none) == (has_small_letter(text) and not has_two_small_letters(text))
+  claim if result is some(at) { 0 <= at < text.size and 'a' <= text[at] <= 'z' }
+
   first = try text.find_where(is_small)
   if text.find_last_where(is_small) == first { first } else { none }
 }

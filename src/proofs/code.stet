@@ -38,6 +38,53 @@ pub proof fn slip_fails_check(
   }
 }
 
+// `typed` is `original` in any case. If a slip in it passes the check once it's put in capitals,
+// then all that it changed is the case of one letter.
+pub proof fn slip_passes_only_by_case(
+  original: [u8],
+  typed: [u8],
+  copied: [u8],
+  at: Int,
+  removed: Int,
+  added: [u8],
+  fingerprint: Int,
+) {
+  require passes_check(original, fingerprint), is_slip(typed, copied, at, removed, added)
+  require spelling.in_capitals(typed) == original
+  claim if passes_check(spelling.in_capitals(copied), fingerprint) {
+    copied.size == typed.size
+      and at < typed.size
+      and copied[at] != typed[at]
+      and copied[at].upper_ascii() == original[at]
+      and every other in 0..typed.size { other == at or copied[other] == typed[other] }
+  }
+
+  spec capitals = spelling.in_capitals(copied)
+  spec added_capitals = spelling.in_capitals(added)
+  prove capitals == original[..at] + added_capitals + original[at + removed..]
+  if capitals != original {
+    slip_fails_check(original, capitals, at, removed, added_capitals, fingerprint)
+  }
+}
+
+pub proof fn slip_passes_only_by_one_small_letter(
+  original: [u8],
+  copied: [u8],
+  at: Int,
+  removed: Int,
+  added: [u8],
+  fingerprint: Int,
+) {
+  require passes_check(original, fingerprint), is_slip(original, copied, at, removed, added)
+  claim if passes_check(spelling.in_capitals(copied), fingerprint) {
+    spelling.has_small_letter(copied) and not spelling.has_two_small_letters(copied)
+  }
+
+  prove every byte in original { not ('a' <= byte <= 'z') }
+
+  slip_passes_only_by_case(original, original, copied, at, removed, added, fingerprint)
+}
+
 proof fn changed_symbol_fails_check(original: [u8], copied: [u8], at: Int, fingerprint: Int) {
   require passes_check(original, fingerprint), is_well_formed(copied)
   require copied.size == original.size, 0 <= at < original.size, copied[at] != original[at]
