@@ -61,6 +61,8 @@ pub proof fn slip_passes_only_by_case(
 
   spec capitals = spelling.in_capitals(copied)
   spec added_capitals = spelling.in_capitals(added)
+
+  // In capitals, the copy is either the original or a slip in it.
   prove capitals == original[..at] + added_capitals + original[at + removed..]
   if capitals != original {
     slip_fails_check(original, capitals, at, removed, added_capitals, fingerprint)
@@ -79,8 +81,6 @@ pub proof fn slip_passes_only_by_one_small_letter(
   claim if passes_check(spelling.in_capitals(copied), fingerprint) {
     spelling.has_small_letter(copied) and not spelling.has_two_small_letters(copied)
   }
-
-  prove every byte in original { not ('a' <= byte <= 'z') }
 
   slip_passes_only_by_case(original, original, copied, at, removed, added, fingerprint)
 }
