@@ -29,7 +29,11 @@ Build it with `stet build`, which writes tmp/main. Then:
   line has only ignored characters and spaces. `decode` still takes that list, so keep it for its old
   codes, and mend a copy for new ones.
 - **A code** is up to 10 groups of 4 characters, and its last group is the check. It never has 0, 1,
-  I, L, O or U. Type it exactly, with its capitals and hyphens.
+  I, L, O or U, and is printed in capitals.
+- **Type a code all in capitals or all in small letters,** as `2ADV-J5F7` or `2adv-j5f7`, with its
+  hyphens and no spaces. A mixture such as `2ADV-j5f7` is rejected. In a sheet, each row may differ.
+- **If a code has only one letter, type it as a capital.** `2229-3v96` is `2229-3V96` with one
+  character changed, so it's rejected like any other slip, and the letter is pointed out.
 - **The exit code** is 1 for a refused ranking, a rejected code or a sheet in which some rows have
   problems. It's 2 for a bad command line or reference, or a list, sheet or input that can't be used,
   and 3 if the output couldn't be written.
@@ -98,9 +102,13 @@ they have the same names, in any order or letter case.
 - **The round trip.** A code that `encode` made is never rejected with the same list and the same
   reference, or none if it's plain. What `decode` prints for it has the school that each written name
   looks like, in the same order and with the same ties, spelled as that office's list spells it
-  (src/codec.stet, as are the next seven).
+  (src/codec.stet, as are the next eight).
 - **A slip.** That code with any one character changed, dropped or added is rejected, with that list
-  and reference.
+  and reference. So is such a slip in its small-letter form, unless it gives the printed code itself.
+- **Small letters.** A code whose letters are all small gets the answer of its capitals: the same
+  ranking, or the same reason and place. The one exception is a code with a single letter, which is
+  always rejected if that's small. A mixture of capitals and small letters is rejected, and any other
+  code is read just as it's typed. No code that `encode` makes has a small letter.
 - **A wrong reference.** With the same list, a plain code is rejected with any reference, and a bound
   one with none. So is a bound code whose reference, once its case and the spaces around it are set
   aside, has one character changed, two neighbours swapped, or one dropped or added at either end.
@@ -108,9 +116,9 @@ they have the same names, in any order or letter case.
 - **A refusal.** Once it's read, a ranking is refused exactly when it's empty, begins with a tie,
   names an unknown school, repeats one or is too long. So no new code names two schools that look
   alike.
-- **Decoding** gives a ranking only for that ranking's own code. With a list that `encode` accepts,
-  it never gives one that would be refused. With any list, it gives only the list's names, no line
-  twice, and no ranking that's empty, begins with a tie or is too long.
+- **Decoding** gives a ranking only for that ranking's own code, in capitals or small letters. With a
+  list that `encode` accepts, it never gives one that would be refused. With any list, it gives only
+  the list's names, no line twice, and no ranking that's empty, begins with a tie or is too long.
 - **The reason** that's found for a refusal is true, down to the school or the numbers in it. The
   first unknown school comes before the first repeat, and that comes before the length. Turning it
   into a message is only tested.
