@@ -60,7 +60,8 @@ another family's form. Without it, a code is *plain*.
   in it shows that it's bound, so offices have to agree on which kind they use.
 - It's always rejected with no reference, or if its reference has one character changed or two
   neighbours swapped. A plain code is always rejected with a reference. **Other wrong references may
-  pass, about once in 800,000.**
+  pass, about once in 800,000.** That's an average, and some ways of numbering do worse: among A000 to
+  Z999 it's once in 224,000.
 
 ## A whole intake
 
@@ -88,30 +89,31 @@ another family's form. Without it, a code is *plain*.
 ## What's proved
 
 These hold for every list and ranking, and for both plain and bound codes. Two lists are the same if
-they have the same names, in any order or letter case.
+they have the same names, in any order or letter case. The next section says what they all rely on.
 
 - **Reading a ranking** gives every school that was written, in order, tied just where there's an
-  `=`. It fails only for a missing name, and gives the first such rank (src/ranking.stet).
+  `=`. It fails only if a name is missing, and points to the first rank that lacks one
+  (src/ranking.stet).
 - **Reading the list** gives the name on every line that isn't blank, and no others. It fails exactly
-  when there's no name, a name is there twice, or one has an `=` or a control character. The lines
-  that it blames are the first that are at fault (src/schools.stet).
+  when there's no name, a name is there twice, or one has an `=`, a control character or a mark that
+  turns text around. It points to the first line at fault (src/schools.stet).
 - **A list for `encode`** is also refused exactly when two lines look alike, or one that isn't blank
-  shows nothing. The problems above come first, and then the first line at fault (src/directory.stet).
+  has nothing visible. These are reported after the problems above (src/directory.stet).
 - **Finding a school.** A name finds the school that it looks like, and never another. One that looks
-  like none, or shows nothing, is unknown (src/directory.stet).
+  like none, or has nothing visible, is unknown (src/directory.stet).
 - **The round trip.** A code that `encode` made is never rejected with the same list and the same
-  reference, or none if it's plain. What `decode` prints for it has the school that each written name
-  looks like, in the same order and with the same ties, spelled as that office's list spells it
-  (src/codec.stet, as are the next eight).
+  reference, or none if it's plain. `decode` prints the same schools, in the same order and with the
+  same ties, spelled as its own list spells them (src/codec.stet, as are the next eight).
 - **A slip.** That code with any one character changed, dropped or added is rejected, with that list
-  and reference. So is such a slip in its small-letter form, unless it gives the printed code itself.
+  and reference. The same goes for a code that's typed in small letters, unless the slip turns it back
+  into the printed code.
 - **Small letters.** A code whose letters are all small gets the answer of its capitals: the same
   ranking, or the same reason and place. The one exception is a code with a single letter, which is
   always rejected if that's small. A mixture of capitals and small letters is rejected, and any other
   code is read just as it's typed. No code that `encode` makes has a small letter.
 - **A wrong reference.** With the same list, a plain code is rejected with any reference, and a bound
-  one with none. So is a bound code whose reference, once its case and the spaces around it are set
-  aside, has one character changed, two neighbours swapped, or one dropped or added at either end.
+  one with none. A bound code is also rejected if its reference has one character changed, two
+  neighbours swapped, or one dropped or added at either end. Case and the spaces around it don't count.
 - **A bound code** is made for the same rankings as a plain one, and has the same form and length.
 - **A refusal.** Once it's read, a ranking is refused exactly when it's empty, begins with a tie,
   names an unknown school, repeats one or is too long. So no new code names two schools that look
@@ -123,27 +125,31 @@ they have the same names, in any order or letter case.
   first unknown school comes before the first repeat, and that comes before the length. Turning it
   into a message is only tested.
 - **The size.** A code has at most 49 characters.
-- **A reference** is accepted exactly when it has the form above (src/reference.stet).
-- **A sheet's families** are all the rows after the first that the CSV library finds, apart from blank
-  ones, in order and with every cell but the blank ones at the end (src/sheet.stet).
-- **Each family gets one row,** in order, with its reference as written. That has the code or the ranks
-  that the single command gives for its own cells, and with `--bound` its own reference. It has none
-  exactly when the reference is malformed or repeated, `decode-all` finds anything but one code, or
-  the single command would fail. Those are the rows that are counted (src/intake.stet). The problem
-  that such a row shows, and turning the rows into CSV, are only tested.
-- **The commands.** One that succeeds has printed just that code, that ranking or those rows, for the
-  list, reference and input that it read, and exits with 0. It fails only if one of the steps above
-  does, a row has a problem, or reading or writing fails, and then never exits with 0. If rows have
-  problems, all the rows are still printed. Any other failure, but for lost output, prints nothing to
-  standard output (src/main.stet).
+- **A reference** is accepted exactly when it's 1 to 20 ASCII letters, digits, hyphens or slashes,
+  apart from the spaces around it (src/reference.stet).
+- **Reading a sheet** keeps every row after the heading, in order, with all its cells. Only blank rows,
+  and blank cells at a row's end, are left out (src/sheet.stet). Which cells count as blank is only
+  tested.
+- **Each family gets one row,** in order, with its reference as written. The row has the code or the
+  ranks that `encode` or `decode` would give that family (src/intake.stet). Writing the rows out as CSV
+  is only tested.
+- **A row is counted as a problem,** and gets no code or ranks, exactly when its reference is malformed
+  or repeated, `decode-all` finds anything but one code, or `encode` or `decode` would fail
+  (src/intake.stet). The reason that the row shows is only tested.
+- **A command that succeeds** prints just the code, ranking or rows for what it read, and exits with 0
+  (src/main.stet, as is the next).
+- **A command fails,** once its command line is understood, only if one of the steps above does, a row
+  has a problem, or reading or writing fails. It then never exits with 0. A sheet with problem rows is
+  still printed in full. After any other failure, standard output is empty, unless writing failed.
 
 ## Where the proofs stop
 
 - The standard library decides what a line is, what counts as a space around a name, and which names
-  differ only in case or in how an accent was typed. The claims use the same functions as the code.
-- One function, `look_key` in src/looks.stet, decides which names look alike or show nothing, for
-  both the claims and the code. That it follows the rule in NOTES.md is only tested.
-- They're about runs that finish. The few `panic` calls, for cases that should be impossible, are
+  differ only in case or in how an accent was typed. It also splits a sheet into rows and cells. The
+  claims use the same functions as the code.
+- One function, `look_key` in src/looks.stet, decides which names look alike or have nothing visible,
+  for both the claims and the code. That it follows the rule in NOTES.md is only tested.
+- The proofs are about runs that finish. The few `panic` calls, for cases that should be impossible, are
   checked at run time.
 - They compare encoding and decoding in one build. A change to both, such as a new fingerprint, would
   keep them true and still spoil the codes on paper. Only tests guard against that.
@@ -161,8 +167,9 @@ they have the same names, in any order or letter case.
   then any other problem.
 - Which sheets are refused, the line that's given for a quote, and the headings that are printed.
 - The table above, which is what "too long" comes to.
-- Any two changed characters, which includes two that were swapped, get a code rejected.
+- Any two changed characters, which includes two that were swapped, get a code rejected, unless they
+  only change its case, as in `2229-7q5n` for `2229-7Q5N`.
 - A code is rejected with a different list. That isn't certain: about 1 wrong list in 800,000 passes
   the check, as does about 1 in 800,000 badly garbled codes. Either can then give a wrong ranking.
 - Other wrong references are rejected. That isn't certain either. The tests count how often
-  references that are numbered in a run would pass for each other.
+  references pass for each other, but only those that are numbered in a run after one fixed prefix.
