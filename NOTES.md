@@ -83,7 +83,8 @@
 - A sheet is UTF-8 CSV, with LF or CRLF line ends and perhaps a byte order mark. `encode-all` takes
   the lists that `encode` does, and `decode-all` those that `decode` does. A bad list comes first.
 - A cell is blank if it has only the spaces that don't count around a name. Rows of blank cells are
-  skipped, and blank cells at a row's end are ignored.
+  skipped, and blank cells at a row's end are ignored. 5,000 families that are padded to 16,384
+  columns, or with as many bytes of blank rows, have to take under 400 MB.
 - The first row is the heading. Its first cell is `reference`, in any case, with no spaces around it.
 - A sheet is refused whole if it can't be read, has a stray or unclosed quote, or lacks the heading,
   in that order. For a quote, the message gives the line where its cell begins.

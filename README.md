@@ -84,7 +84,8 @@ another family's form. Without it, a code is *plain*.
   unclosed quote. NOTES.md has the exact rules.
 - **In a spreadsheet, import every column as text.** Cells are printed as they were written, and a
   spreadsheet may otherwise drop a reference's leading zeros, make it a date or run it as a formula.
-- 100,000 families take a second or two.
+- 100,000 families take a second or two. Blank rows, and blank cells at a row's end, take about as
+  much memory as they do in the file: 5,000 families padded to 16,384 columns need under 100 MB.
 
 ## What's proved
 
@@ -166,6 +167,7 @@ they have the same names, in any order or letter case. The next section says wha
 - A command reports a bad `--family` first, then a bad list, then a bad sheet or a missing name, and
   then any other problem.
 - Which sheets are refused, the line that's given for a quote, and the headings that are printed.
+- A padded sheet of 82 MB gets the answers of the unpadded one, in under 400 MB.
 - The table above, which is what "too long" comes to.
 - Any two changed characters, which includes two that were swapped, get a code rejected, unless they
   only change its case, as in `2229-7q5n` for `2229-7Q5N`.

@@ -34,11 +34,16 @@ spec fn are_rows_of(rows: [Row], records: [List<Text>]) -> Bool {
 pub fn parse(text: Str) -> List<Row> {
   claim if succeeds { csv.rows(text, ',') returns all and are_rows_of(result, all) }
 
-  records = csv.rows(text, ',') catch e { fail explain(e, text) }
-  filled = records.filter(cells => has_content(cells))
-  heading = filled.first() else fail SheetError.no_heading
-  if not heading[0].equals_no_case_ascii("reference") { fail SheetError.no_heading }
-  filled[1..].map(cells => row_of(cells))
+  // Only one row's blank cells are held at a time, since padding can far outweigh the families.
+  var reader = csv.reader(text, ','), rows = List<Row>()
+  while (reader.next() catch e { fail explain(e, text) }) {
+    if has_content(reader.row) { rows.push(row_of(reader.row)) }
+  }
+
+  if rows.is_empty() { fail SheetError.no_heading }
+  heading = rows.remove(0)
+  if not heading.reference.equals_no_case_ascii("reference") { fail SheetError.no_heading }
+  rows
 }
 
 fn row_of(cells: [Text]) -> Row {
