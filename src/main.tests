@@ -463,6 +463,34 @@ test "a sheet that can't be used gets no output" with scenarios {
   })
 }
 
+test "two stray quotes can't swallow the families between them" with scenarios {
+  command = each("encode-all", "decode-all")
+  (text, line) = each(
+    (
+      "reference,first,second\nA1,Oak Hill,Elm Park\nA2,Riverside,\"\nA3,Elm Park\n"
+        + "A4,Oak Hill,\"\nA5,Riverside\n",
+      3,
+    ),
+    ("reference,first,\"\nA1,Oak Hill,Elm Park\nA2,Riverside,\"\nA3,Elm Park\n", 1),
+    ("reference,\"code\r\nas printed\"\r\nA1,2229-W9X8\r\nA2,\"\r\nA3,223A-WCCK\r\nA4,\"\r\n", 4),
+  )
+  with_tool(() => {
+    expect run_sheet(command, text) == bad_sheet(
+      "the cell that begins on line {line} has a comma after a line break, "
+        + "so stray quotes may have joined several rows"
+    )
+  })
+}
+
+test "a cell may have a line break with no comma after it" with scenarios {
+  text = "reference,\"First\nchoice\",\"Second, if any\n(optional)\"\n"
+    + "A1,\"St Mary's, Kew\n\",Riverside\nRiverside,Elm Park,Oak Hill\n"
+  with_tool(() => {
+    expect run_sheet("encode-all", text)
+      == CommandResult { stdout: "reference,code,problem\nA1,225J-WHQH,\nRiverside,223A-WCCK,\n" }
+  })
+}
+
 test "a sheet of codes gets a ranking or a problem for each family" with scenarios {
   text = "reference,code,problem\nA1,2229-W9X8,\nA2,2ADV-J5F7,\nA3,2ADW-J5F7,\nA4,2229-W9X8 ,\n"
     + "A5,,it names no school\nA6,2ADV,J5F7\n"
