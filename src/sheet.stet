@@ -31,8 +31,22 @@ spec fn are_rows_of(rows: [Row], records: [List<Text>]) -> Bool {
   rows.size + 1 == filled.size and every at in 0..rows.size { is_row_of(rows[at], filled[at + 1]) }
 }
 
+// A family's row begins after a line break, and its choices come after a comma.
+spec fn could_hold_choices(cell: [u8]) -> Bool {
+  any comma in 0..cell.size {
+    cell[comma] == ',' and any at in 0..comma { cell[at] is '\n' | '\r' }
+  }
+}
+
 pub fn parse(text: Str) -> List<Row> {
   claim if succeeds { csv.rows(text, ',') returns all and are_rows_of(result, all) }
+
+  // No family's choices are hidden in another row's cell, or in the heading's.
+  claim if succeeds and csv.rows(text, ',') returns all {
+    every cells in all {
+      every cell in cells { not could_hold_choices(cell) }
+    }
+  }
 
   // Only one row's blank cells are held at a time, since padding can far outweigh the families.
   var reader = csv.reader(text, ','), rows = List<Row>()

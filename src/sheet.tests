@@ -59,6 +59,35 @@ test "a bad quote is blamed on the line where its cell begins, whatever comes be
   expect parse("{before}{quoted[..quoted.size - 1]}\n") fails SheetError.unclosed_quote(line)
 }
 
+// A ditto mark is a quote that stands alone in its cell.
+table Choice | text: Str {
+  school     | "Oak"
+  ditto      | "\""
+  open       | "\"Oak"
+  close      | "Oak\""
+  quoted     | "\"Oak, Kew\""
+}
+
+type Choices = List<Choice> where 1 <= it.size <= 2
+type Choosers = List<Choices> where it.size <= 4
+
+test "wherever quotes stray among the choices, a sheet is refused or has every family" (
+  heading: Choices,
+  families: Choosers,
+  is_crlf: Bool,
+) {
+  references = List.filled_by(families.size, at => "A{at}")
+  var text = ""
+  for at, choices in [heading] + families {
+    text.add(if at == 0 { "reference" } else { references[at - 1] })
+    for choice in choices { text.add(",{choice.text}") }
+    text.add(if is_crlf { "\r\n" } else { "\n" })
+  }
+
+  rows = parse(text) catch _ { return }
+  expect rows.map(read => read.reference) == references
+}
+
 test "a line is padded, and a cell is quoted only for a comma, a quote or a line break" {
   expect format(["a", "b", "c"], [["\u{feff}x"], [" ", "=1"], ["x,y", "\"", "\r"], ["\n"]])
     == "a,b,c\n\u{feff}x,,\n ,=1,\n\"x,y\",\"\"\"\",\"\r\"\n\"\n\",,\n"
