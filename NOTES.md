@@ -30,6 +30,8 @@
 12. A code that's read in small letters gives the very ranking that its capitals give.
 13. Codes are printed in capitals, and one that's typed as it was printed gets the answer that it
     always has.
+14. A sheet that's accepted has no cell with a comma after a line break (LF or CR), so no family's
+    choices are hidden in another row's cell.
 
 ## Other rules
 - Printed codes must keep their meaning, so the alphabet, the check, the packing, the way that the
@@ -86,8 +88,9 @@
   skipped, and blank cells at a row's end are ignored. 5,000 families that are padded to 16,384
   columns, or with as many bytes of blank rows, have to take under 400 MB.
 - The first row is the heading. Its first cell is `reference`, in any case, with no spaces around it.
-- A sheet is refused whole if it can't be read, has a stray or unclosed quote, or lacks the heading,
-  in that order. For a quote, the message gives the line where its cell begins.
+- A sheet is refused whole if it can't be read, has a stray or unclosed quote, has a cell with a
+  comma after a line break, or lacks the heading, in that order. For a quote or a comma, the message
+  gives the line where the cell begins. Lines are counted by their LFs, so a CR alone adds none.
 - A CR that's outside quotes and has no LF after it makes a sheet unreadable. Otherwise a file with
   CR line ends would pass as one long heading, and lose every family.
 - A row's problem is the first of these: a missing or malformed reference; a reference that's on

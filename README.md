@@ -82,6 +82,15 @@ another family's form. Without it, a code is *plain*.
   counts them, as in `2 of 5 families`. A reference that's on several rows is a problem on each.
 - **A sheet is refused,** with no output, if it can't be read, lacks the heading, or has a stray or
   unclosed quote. NOTES.md has the exact rules.
+- **It's also refused if any cell has a comma anywhere after a line break** (LF or CR), even in the
+  heading. Two stray quotes, such as ditto marks, make one such cell of all the rows between them.
+  The message gives the line where the first one begins. Other cells may have line breaks, so if a
+  wrapped heading is refused, take out its comma or its line break.
+- **That can't catch stray quotes with no comma after a line break between them.** They may be on one
+  line, or the second may be in the next row's reference, with at most rows that have no comma in
+  between. With the lines `reference,"first` and `A1",Oak Hill`, A1 is part of the heading. With
+  `A1,"Oak Hill` and `",Elm Park`, A1 gets both schools. Both exit with 0, so check that there are as
+  many rows as families.
 - **In a spreadsheet, import every column as text.** Cells are printed as they were written, and a
   spreadsheet may otherwise drop a reference's leading zeros, make it a date or run it as a formula.
 - 100,000 families take a second or two. Blank rows, and blank cells at a row's end, take about as
@@ -131,6 +140,8 @@ they have the same names, in any order or letter case. The next section says wha
 - **Reading a sheet** keeps every row after the heading, in order, with all its cells. Only blank rows,
   and blank cells at a row's end, are left out (src/sheet.stet). Which cells count as blank is only
   tested.
+- **A sheet that's accepted** has no cell with a comma after a line break, even in its heading
+  (src/sheet.stet).
 - **Each family gets one row,** in order, with its reference as written. The row has the code or the
   ranks that `encode` or `decode` would give that family (src/intake.stet). Writing the rows out as CSV
   is only tested.
@@ -166,7 +177,8 @@ they have the same names, in any order or letter case. The next section says wha
   a rejected code.
 - A command reports a bad `--family` first, then a bad list, then a bad sheet or a missing name, and
   then any other problem.
-- Which sheets are refused, the line that's given for a quote, and the headings that are printed.
+- Which other sheets are refused, that the rest are accepted, which fault and line are given, and the
+  headings that are printed.
 - A padded sheet of 82 MB gets the answers of the unpadded one, in under 400 MB.
 - The table above, which is what "too long" comes to.
 - Any two changed characters, which includes two that were swapped, get a code rejected, unless they

@@ -58,5 +58,7 @@ pub fn sheet_error(problem: sheet.SheetError) -> Text {
     :stray_quote(line) => "the cell that begins on line {line} has a stray or unclosed quote"
     :unclosed_quote(line) => "the cell that begins on line {line} has an unclosed quote"
     :lone_carriage_return(line) => "line {line} has a CR with no LF after it"
+    :comma_after_line_break(line) => "the cell that begins on line {line} has a comma after a "
+      + "line break, so stray quotes may have joined several rows"
   }
 }

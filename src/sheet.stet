@@ -2,15 +2,18 @@
 import csv
 import unicode
 
+const line_breaks = ascii_set("\n\r")
+
 // `cells` are those after the reference, without the blank ones at the end. All are as written.
 pub data Row { reference: Text, cells: List<Text> }
 
-// Lines are counted from 1. A quote's line is the one where its cell begins.
+// Lines are counted from 1. The line of a quote or a comma is the one where its cell begins.
 pub type SheetError =
   | no_heading
   | stray_quote(line: Int)
   | unclosed_quote(line: Int)
   | lone_carriage_return(line: Int)
+  | comma_after_line_break(line: Int)
 
 fn is_blank(cell: Str) -> Bool { unicode.trim(cell).is_empty() }
 
@@ -49,11 +52,15 @@ pub fn parse(text: Str) -> List<Row> {
   }
 
   // Only one row's blank cells are held at a time, since padding can far outweigh the families.
-  var reader = csv.reader(text, ','), rows = List<Row>()
+  var reader = csv.reader(text, ','), rows = List<Row>(), joined_line: Int? = none
   while (reader.next() catch e { fail explain(e, text) }) {
-    if has_content(reader.row) { rows.push(row_of(reader.row)) }
+    if not has_content(reader.row) { continue }
+    joined_line = joined_line else line_of_joined_cell(reader.row, reader.line)
+    rows.push(row_of(reader.row))
   }
 
+  // A fault in the CSV comes first, even if it's further on.
+  if joined_line is some(line) { fail SheetError.comma_after_line_break(line) }
   if rows.is_empty() { fail SheetError.no_heading }
   heading = rows.remove(0)
   if not heading.reference.equals_no_case_ascii("reference") { fail SheetError.no_heading }
@@ -66,6 +73,17 @@ fn row_of(cells: [Text]) -> Row {
 
   last = cells.find_last_where(cell => not is_blank(cell)) else panic("the row isn't blank")
   Row { reference: cells[0], cells: copy cells[1..last + 1] }
+}
+
+// Returns where the row's first cell begins that has a comma after a line break. Two stray quotes
+// make valid CSV, with one such cell in place of the rows between them.
+fn line_of_joined_cell(cells: [Text], first_line: Size) -> Int? {
+  at = try cells.find_where(cell => has_comma_after_line_break(cell))
+  first_line + cells[..at].sum(cell => cell.count("\n"))
+}
+
+fn has_comma_after_line_break(cell: [u8]) -> Bool {
+  cell.find_in(line_breaks) is some(at) and cell[at..].has(',')
 }
 
 fn explain(problem: csv.ParseError, text: Str) -> SheetError {

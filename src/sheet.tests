@@ -59,6 +59,51 @@ test "a bad quote is blamed on the line where its cell begins, whatever comes be
   expect parse("{before}{quoted[..quoted.size - 1]}\n") fails SheetError.unclosed_quote(line)
 }
 
+fn is_joined(pieces: [Piece]) -> Bool {
+  first = pieces.find_where(piece => piece is :line_feed | :line_end | :carriage_return)
+  first is some(at) and pieces[at..].has(:comma)
+}
+
+table Separator | text: Str {
+  next_cell     | ","
+  next_row      | "\n"
+  next_crlf_row | "\r\n"
+  blank_rows    | "\n\n , \r\n\r\n"
+}
+
+test "the first cell with a comma after a line break is blamed, after a bad quote and before the heading" (
+  start: Separator,
+  cells: List<(Separator, List<Piece>)>,
+  has_heading: Bool,
+) {
+  var text = "\u{feff}{start.text.trim_prefix(",")}{if has_heading { "reference" } else { "A1" }}"
+  var first_line: Int? = none
+  for (separator, cell) in cells {
+    text.add(separator.text)
+    if is_joined(cell) { first_line = first_line else (text.count("\n") + 1) }
+    text.add(in_quotes(cell))
+  }
+
+  if first_line is some(line) {
+    expect parse(text) fails SheetError.comma_after_line_break(line)
+  } else if has_heading {
+    expect parse(text) succeeds
+  } else {
+    expect parse(text) fails SheetError.no_heading
+  }
+
+  next_line = text.count("\n") + 2
+  expect parse("{text}\na\"") fails SheetError.stray_quote(next_line)
+  expect parse("{text}\n\"a") fails SheetError.unclosed_quote(next_line)
+  expect parse("{text}\na\rb") fails SheetError.lone_carriage_return(next_line)
+}
+
+// README.md warns of these.
+test "stray quotes aren't caught if they have no comma after a line break" {
+  expect parse("reference,\"first\nA1\",Oak\nA2,Elm\n") == [row("A2", ["Elm"])]
+  expect parse("reference\nA1,\"Oak\n\",Elm\n") == [row("A1", ["Oak\n", "Elm"])]
+}
+
 // A ditto mark is a quote that stands alone in its cell.
 table Choice | text: Str {
   school     | "Oak"
@@ -93,8 +138,16 @@ test "a line is padded, and a cell is quoted only for a comma, a quote or a line
     == "a,b,c\n\u{feff}x,,\n ,=1,\n\"x,y\",\"\"\"\",\"\r\"\n\"\n\",,\n"
 }
 
-test "what's written reads back" (drawn: List<(List<Piece>, List<Piece>)>) {
+test "what's written reads back, unless a cell has a comma after a line break" (
+  drawn: List<(List<Piece>, List<Piece>)>,
+) {
   rows = drawn.map(((first, second)) => row(text_of(first), [text_of(second), "x"]))
   lines = rows.map(written => [written.reference] + written.cells)
-  expect parse(format(["reference", "1", "2", "3"], lines)) == rows
+  text = format(["reference", "1", "2", "3"], lines)
+  expect csv.rows(text, ',')[1..] == lines.map(cells => cells + [""])
+  if drawn.any(((first, second)) => is_joined(first) or is_joined(second)) {
+    expect parse(text) fails SheetError.comma_after_line_break(_)
+  } else {
+    expect parse(text) == rows
+  }
 }
