@@ -389,6 +389,18 @@ test "a bad reference is reported first, and never taken for none" with scenario
   })
 }
 
+fn expect_repeat_refused(outcome: CommandResult) {
+  expect outcome.exit_code == 2 and outcome.stdout == "" and outcome.stderr.contains("--family")
+}
+
+test "two families on one command line are refused" with scenarios {
+  command = each(
+    "encode list --family A1 Riverside --family A2 'Oak Hill'",
+    "decode list --family=2027/41 --family 2027/41 2229-7Q5N",
+  )
+  with_tool(() => expect_repeat_refused(run_command(command)))
+}
+
 fn run_sheet(command: Str, text: [u8]) -> CommandResult {
   write_file("sheet", text)
   run_command("{command} list sheet")
