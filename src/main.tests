@@ -401,6 +401,47 @@ test "two families on one command line are refused" with scenarios {
   with_tool(() => expect_repeat_refused(run_command(command)))
 }
 
+table FamilyOption | words: Str {
+  apart            | "--family A1"
+  joined           | "--family=A1"
+  other            | "--family A2"
+  malformed        | "--family 'A 9'"
+  empty            | "--family="
+  like_an_option   | "--family --family"
+}
+
+// Each option goes before the list, after it, or at the end.
+type Place = Int where 0 <= it <= 2
+type FamilyOptions = List<(FamilyOption, Place)> where 1 <= it.size <= 3
+
+test "no --family is passed over, however it's written and whatever else is wrong" (
+  options: FamilyOptions,
+  is_encode: Bool,
+  has_list: Bool,
+) with scenarios {
+  (command, operand) = if is_encode { ("encode", "Riverside") } else { ("decode", "2229-3SH4") }
+  list = if has_list { "list" } else { "x" }
+  var places = ["", "", ""].map(place => "{place}")
+  for (option, place) in options { places[place].add(" {option.words}") }
+
+  with_tool(() => {
+    outcome = run_command("{command}{places[0]} {list}{places[1]} {operand}{places[2]}")
+    if options.size > 1 {
+      expect_repeat_refused(outcome)
+    } else {
+      expect not outcome.stderr.contains("--family")
+      expect outcome == run_command("{command} {list} {options[0].0.words} {operand}")
+    }
+  })
+}
+
+test "--bound may be repeated, since that loses nothing" with scenarios {
+  with_tool(() => {
+    expect run_sheet("encode-all --bound --bound", "reference\nA1,Riverside\n")
+      == CommandResult { stdout: "reference,code,problem\nA1,2229-3SH4,\n" }
+  })
+}
+
 fn run_sheet(command: Str, text: [u8]) -> CommandResult {
   write_file("sheet", text)
   run_command("{command} list sheet")
