@@ -68,9 +68,9 @@
   has nothing left by those rules, whatever the ranking. `decode` doesn't. The problems above come
   first, wherever they are in the file, and then the earliest line that's at fault. Of two lines
   that look alike, the later one is at fault.
-- Only the first problem is reported. The order is a bad `--family`, a list that can't be used, a
-  missing name, an unknown school, a repeat and then the length. Of two of a kind, it's the one
-  that's met first.
+- Only the first problem is reported. The order is a second `--family`, a malformed reference, a
+  list that can't be used, a missing name, an unknown school, a repeat and then the length. Of two
+  of a kind, it's the one that's met first.
 - A failed check says "it was miscopied, or was made with a different reference or list of schools".
 
 ### References
@@ -78,8 +78,8 @@
   zeros do. Nor do the spaces around it count, which are those that don't count around a name.
 - Changing its first or last character to a space drops that character. So a reference with one
   character dropped or added at either end always gets the code rejected too.
-- `--family` takes the next argument, even one that begins with a hyphen. If it's given twice, the
-  last one counts.
+- `--family` takes the next argument, even one that begins with a hyphen. It's refused if it's given
+  more than once, even with the same reference. `--bound` may be repeated.
 
 ### Sheets
 - A sheet is UTF-8 CSV, with LF or CRLF line ends and perhaps a byte order mark. `encode-all` takes

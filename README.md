@@ -56,6 +56,7 @@ another family's form. Without it, a code is *plain*.
 
 - **A reference** is 1 to 20 ASCII letters, digits, hyphens or slashes. Case and the spaces around it
   don't count, but leading zeros do.
+- **A command is for one family,** so a second `--family` is refused, even with the same reference.
 - **A bound code** has the same form and length as the plain one, and holds as many choices. Nothing
   in it shows that it's bound, so offices have to agree on which kind they use.
 - It's always rejected with no reference, or if its reference has one character changed or two
@@ -175,8 +176,8 @@ they have the same names, in any order or letter case. The next section says wha
 - Reading the command line, and which exit code each failure has.
 - The messages, including the names and numbers that they show, and the place that's pointed out in
   a rejected code.
-- A command reports a bad `--family` first, then a bad list, then a bad sheet or a missing name, and
-  then any other problem.
+- A command reports a second `--family` first, then a malformed reference, then a bad list, then a
+  bad sheet or a missing name, and then any other problem.
 - Which other sheets are refused, that the rest are accepted, which fault and line are given, and the
   headings that are printed.
 - A padded sheet of 82 MB gets the answers of the unpadded one, in under 400 MB.

@@ -337,7 +337,7 @@ fn main() -> u8 {
   // A script can't take a failure for a success.
   claim if run called { (result == 0) == (run returned _) }
 
-  command = cli.read<Command>("choices") catch e { return cli.report(e) }
+  command = cli.read<Command>("choices", reject_repeats: true) catch e { return cli.report(e) }
   run(command) catch failure {
     message = "choices: {failure.trouble.prefix}: {failure.reason}"
     return io.report(failure.trouble.exit_code, system.unquoted_line(message))
