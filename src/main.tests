@@ -435,6 +435,23 @@ test "no --family is passed over, however it's written and whatever else is wron
   })
 }
 
+fn taken_for_reference(school: Str) -> CommandResult {
+  stopped(
+    2,
+    "can't use the reference: it names the school \"{school}\", so the reference may have been left "
+      + "out. If it really is the family's reference, give the ranks on standard input",
+  )
+}
+
+test "a forgotten reference doesn't swallow the first choice" with scenarios {
+  with_tool(() => {
+    expect run_command("encode list --family riverside 'Oak Hill' 'Elm Park'")
+      == taken_for_reference("Riverside")
+    expect run_command("encode list --family Riverside", input: "Oak Hill\nElm Park\n")
+      == CommandResult { stdout: "223Y-ASDZ\n" }
+  })
+}
+
 test "--bound may be repeated, since that loses nothing" with scenarios {
   with_tool(() => {
     expect run_sheet("encode-all --bound --bound", "reference\nA1,Riverside\n")
