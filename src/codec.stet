@@ -50,7 +50,7 @@ spec fn is_code_of(text: [u8], choices: [Choice], list: Schools, family: Referen
     and code.carries(text, packing.packed(choices, list.names.size), fingerprint_for(list, family))
 }
 
-spec fn looks_listed(name: Str, list: Schools) -> Bool {
+pub spec fn looks_listed(name: Str, list: Schools) -> Bool {
   any at in 0..list.names.size { look_key(list.names[at]) == look_key(name) }
 }
 

@@ -80,6 +80,10 @@ spec fn is_malformed(binding: Binding) -> Bool {
   binding.family is some(written) and Reference.parse(written.text()) is none
 }
 
+spec fn names_school(binding: Binding, directory: Directory) -> Bool {
+  binding.family is some(written) and codec.looks_listed(written.text(), directory.list)
+}
+
 fn read_family(binding: Binding) -> Reference? {
   claim if succeeds { is_family(result, binding) }
   claim if fails failure { failure.trouble == :bad_reference and is_malformed(binding) }
@@ -209,6 +213,13 @@ fn run(command: Command) {
           and codec.encode(given, directory, family) returns text
           and io.printed() == text.bytes + "\n"
       }
+    }
+  }
+
+  // No school on the command line is left out of the code by being taken for the reference.
+  claim if succeeds and command is :encode(file, ranks, binding) and ranks.size > 0 {
+    any read_directory(named) returned directory {
+      named.path() == file.path() and not names_school(binding, directory)
     }
   }
 

@@ -452,6 +452,43 @@ test "a forgotten reference doesn't swallow the first choice" with scenarios {
   })
 }
 
+test "a reference is refused just if it would find a school, and only beside ranks" with scenarios {
+  word = each("RIVERSIDE", "a-b/1", "weiss", "kew", "River", "OakHill", "Ecole", "A1")
+  padding = each("", "\t\u{a0}\u{85}")
+  family = "--family '{padding}{word}{padding}'"
+  with_tool(() => {
+    write_file("list", "River\u{ad}side\nA\u{2013}B/1\nWeiß\nKew\nOak Hill\nÉcole\n")
+    bound = run_command("encode list {family}", input: "Oak Hill").stdout.trim()
+    expect run_command("decode list {family} {bound}") == CommandResult { stdout: "Oak Hill\n" }
+    expect run_sheet("encode-all --bound", "reference\n{word},Oak Hill\n")
+      == CommandResult { stdout: "reference,code,problem\n{word},{bound},\n" }
+    expect run_sheet("decode-all --bound", "reference\n{word},{bound}\n")
+      == CommandResult { stdout: "reference,problem,rank 1\n{word},,Oak Hill\n" }
+
+    as_choice = run_command("encode list '{padding}{word}{padding}'")
+    expected = if as_choice.exit_code == 0 {
+      taken_for_reference(run_command("decode list {as_choice.stdout.trim()}").stdout.trim())
+    } else {
+      CommandResult { stdout: "{bound}\n" }
+    }
+
+    expect run_command("encode list {family} 'Oak Hill'") == expected
+  })
+}
+
+test "a reference that names a school comes after the list's problems, and before the ranking's"
+    with scenarios {
+  ranks = each("''", "Yew", "'Elm Park' 'Elm Park'")
+  with_tool(() => {
+    expect run_command("encode list --family Riverside {ranks}") == taken_for_reference("Riverside")
+    write_file("list", "Riverside\nOak Hill\nOak\u{a0}Hill\n")
+    expect run_command("encode list --family Riverside {ranks}")
+      == bad_list("lines 2 and 3 name the same school")
+    expect run_command("encode list --family 'Oak Hill' {ranks}")
+      == stopped(2, "can't use the reference: {messages.reference_form}")
+  })
+}
+
 test "--bound may be repeated, since that loses nothing" with scenarios {
   with_tool(() => {
     expect run_sheet("encode-all --bound --bound", "reference\nA1,Riverside\n")
