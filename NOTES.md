@@ -69,8 +69,8 @@
   first, wherever they are in the file, and then the earliest line that's at fault. Of two lines
   that look alike, the later one is at fault.
 - Only the first problem is reported. The order is a second `--family`, a malformed reference, a
-  list that can't be used, a missing name, an unknown school, a repeat and then the length. Of two
-  of a kind, it's the one that's met first.
+  list that can't be used, a reference that names a school, a missing name, an unknown school, a
+  repeat and then the length. Of two of a kind, it's the one that's met first.
 - A failed check says "it was miscopied, or was made with a different reference or list of schools".
 
 ### References
@@ -80,6 +80,8 @@
   character dropped or added at either end always gets the code rejected too.
 - `--family` takes the next argument, even one that begins with a hyphen. It's refused if it's given
   more than once, even with the same reference. `--bound` may be repeated.
+- With ranks on the command line, `encode` refuses a reference that would find a school as a choice.
+  A name that can't be a reference, such as "Oak Hill", is reported as malformed, which comes first.
 
 ### Sheets
 - A sheet is UTF-8 CSV, with LF or CRLF line ends and perhaps a byte order mark. `encode-all` takes

@@ -57,6 +57,9 @@ another family's form. Without it, a code is *plain*.
 - **A reference** is 1 to 20 ASCII letters, digits, hyphens or slashes. Case and the spaces around it
   don't count, but leading zeros do.
 - **A command is for one family,** so a second `--family` is refused, even with the same reference.
+- **If the reference is left out,** `--family` takes the first choice in its place. So when the ranks
+  are on the command line, `encode` refuses a reference that would find a school. For a family that
+  really has such a reference, give the ranks on standard input. The other commands take it as usual.
 - **A bound code** has the same form and length as the plain one, and holds as many choices. Nothing
   in it shows that it's bound, so offices have to agree on which kind they use.
 - It's always rejected with no reference, or if its reference has one character changed or two
@@ -150,7 +153,9 @@ they have the same names, in any order or letter case. The next section says wha
   or repeated, `decode-all` finds anything but one code, or `encode` or `decode` would fail
   (src/intake.stet). The reason that the row shows is only tested.
 - **A command that succeeds** prints just the code, ranking or rows for what it read, and exits with 0
-  (src/main.stet, as is the next).
+  (src/main.stet, as are the next two).
+- **A forgotten reference.** With ranks on the command line, `encode` never succeeds if the reference
+  looks like a listed school. No other well-formed reference is refused by `encode` or `decode`.
 - **A command fails,** once its command line is understood, only if one of the steps above does, a row
   has a problem, or reading or writing fails. It then never exits with 0. A sheet with problem rows is
   still printed in full. After any other failure, standard output is empty, unless writing failed.
@@ -177,7 +182,7 @@ they have the same names, in any order or letter case. The next section says wha
 - The messages, including the names and numbers that they show, and the place that's pointed out in
   a rejected code.
 - A command reports a second `--family` first, then a malformed reference, then a bad list, then a
-  bad sheet or a missing name, and then any other problem.
+  reference that names a school, then a bad sheet or a missing name, and then any other problem.
 - Which other sheets are refused, that the rest are accepted, which fault and line are given, and the
   headings that are printed.
 - A padded sheet of 82 MB gets the answers of the unpadded one, in under 400 MB.

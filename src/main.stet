@@ -92,6 +92,16 @@ fn read_family(binding: Binding) -> Reference? {
   Reference.parse(written.text()) else stop(:bad_reference, messages.reference_form)
 }
 
+// If the reference after --family is left out, the first choice takes its place.
+fn refuse_school_as_reference(binding: Binding, directory: Directory) {
+  claim fails == names_school(binding, directory)
+  claim if fails failure { failure.trouble == :bad_reference }
+
+  if binding.family is some(written) and directory.find(written.text()) is some(at) {
+    stop(:bad_reference, messages.school_as_reference(directory.list.names[at]))
+  }
+}
+
 fn read_list(file: cli.File) -> Text {
   io.read_text(file.path()) catch e { stop(:bad_list, "{e}") }
 }
@@ -274,7 +284,9 @@ fn run(command: Command) {
         }
       }
       :rejected | :row_problems | :bad_sheet => false
-      :bad_reference => is_malformed(binding)
+      :bad_reference => is_malformed(binding) or any read_directory(named) returned directory {
+        named.path() == file.path() and ranks.size > 0 and names_school(binding, directory)
+      }
       :bad_list => read_directory failed _
       :bad_input => read_ranking(ranks) failed _
       :lost_output => io.write_stdout failed _
@@ -312,11 +324,9 @@ fn run(command: Command) {
   match command {
     :encode(file, ranks, binding) => {
       family = read_family(binding)
-      text = clerk.encode(
-        read_directory(file),
-        read_ranking(ranks),
-        family,
-      ) catch clerk.Problem(e) {
+      directory = read_directory(file)
+      if not ranks.is_empty() { refuse_school_as_reference(binding, directory) }
+      text = clerk.encode(directory, read_ranking(ranks), family) catch clerk.Problem(e) {
         stop(:refused, e.reason)
       }
 

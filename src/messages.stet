@@ -14,6 +14,11 @@ pub const malformed_reference = "the reference is missing or malformed"
 pub const repeated_reference = "the reference is on more than one row"
 pub const not_one_code = "the row should have one code and nothing after it"
 
+pub fn school_as_reference(school: Str) -> Text {
+  "it names the school \"{school}\", so the reference may have been left out. "
+    + "If it really is the family's reference, give the ranks on standard input"
+}
+
 pub fn misspelling(problem: spelling.Misspelling) -> Text {
   match problem {
     :foreign_character(position) => "character {position} can't be in a code, "
