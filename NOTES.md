@@ -8,7 +8,8 @@
 
 ## Rules that must always hold
 1. A family gets back the ranking that it gave: every school, in the same order, with the same ties.
-2. A code with any one character changed, dropped or added is rejected.
+2. A code with any one character changed, dropped or added is rejected. That's sure only with the
+   right list, and the right reference or none for a plain code.
 3. A ranking that names an unknown school, repeats one or is too long is refused with the reason.
    Nothing is ever trimmed to make it fit, and no other ranking of one school or more is refused.
 4. A code always fits on the form: at most 49 characters, hyphens included.
@@ -21,9 +22,9 @@
    6 for the one spelling where they clash: a Greek iota subscript, then a left-out character, then
    an accent. "ᾳ", U+200B, U+0301 finds "ᾴ", though it once found a line that's spelled "αι", U+200B,
    U+0301. Printed codes decode as before.
-9. A bound code gives its ranking back with its own reference. It's rejected with no reference, or if
-   one character of the reference is changed or two neighbours are swapped. A plain code is rejected
-   with any reference.
+9. A bound code gives its ranking back with its own reference. Copied correctly, it's rejected with
+   no reference, or if one character of the reference is changed or two neighbours are swapped. A
+   plain code that's copied correctly is rejected with any reference.
 10. A bound code has the form and length of the plain one, and rules 1 to 8 hold for it too.
 11. Every family in a sheet gets exactly one row, in order, with its own code or ranking, just as the
     single command gives it, or a problem.
@@ -43,8 +44,11 @@
 - In a code that has a capital, a small letter is a slip. So is a space or a missing hyphen in any
   code, though they could be read safely.
 - A code has at most 10 groups of 4 characters. A ranking that needs more is too long.
-- One check group is enough. README.md gives its limit: about 1 wrong list in 800,000 passes, and
-  so does about 1 wrong reference in 800,000.
+- There's one check group, and README.md has to give its limits. About 1 wrong list in 800,000 passes.
+  So does 1 wrong reference in 800,000 on average, but among A000 to A999 and P000 to P999 it's 1 pair
+  in 12,000, such as A000 and P342. A slip is sure to be caught only with the right reference and
+  list: against the next reference in a run, 1 in 600 to 1 in 2,500 one-character slips were seen
+  to pass.
 - The same list means the same names, in any order or letter case.
 - Unicode's default rules for letter case apply. "IŞIK" doesn't find "Işık", and "KIR" finds "Kir"
   even if "Kır" is listed too. "Weiss" finds "Weiß", and a list with both is refused.

@@ -29,7 +29,8 @@ Build it with `stet build`, which writes tmp/main. Then:
   line has only ignored characters and spaces. `decode` still takes that list, so keep it for its old
   codes, and mend a copy for new ones.
 - **A code** is up to 10 groups of 4 characters, and its last group is the check. It never has 0, 1,
-  I, L, O or U, and is printed in capitals.
+  I, L, O or U, and is printed in capitals. One character that's changed, dropped or added is sure to
+  get it rejected, but only with the right list, and the right reference or none if it's plain.
 - **Type a code all in capitals or all in small letters,** as `2ADV-J5F7` or `2adv-j5f7`, with its
   hyphens and no spaces. A mixture such as `2ADV-j5f7` is rejected. In a sheet, each row may differ.
 - **If a code has only one letter, type it as a capital.** `2229-3v96` is `2229-3V96` with one
@@ -62,10 +63,15 @@ another family's form. Without it, a code is *plain*.
   really has such a reference, give the ranks on standard input. The other commands take it as usual.
 - **A bound code** has the same form and length as the plain one, and holds as many choices. Nothing
   in it shows that it's bound, so offices have to agree on which kind they use.
-- It's always rejected with no reference, or if its reference has one character changed or two
-  neighbours swapped. A plain code is always rejected with a reference. **Other wrong references may
-  pass, about once in 800,000.** That's an average, and some ways of numbering do worse: among A000 to
-  Z999 it's once in 224,000.
+- If it's copied correctly, it's always rejected with no reference, or if its reference has one
+  character changed or two neighbours swapped. Likewise a plain code is always rejected with a reference.
+- **Other wrong references may pass,** about once in 800,000 on average, but some ways of numbering do
+  far worse. Among A000 to Z999, 1 pair in 224,000 does. Among A000 to A999 and P000 to P999, 1 pair
+  in 12,000 does, and A000's codes pass with P342.
+- **A slip is sure to be caught only with the right reference and list,** since a slip and a wrong
+  reference can cancel out. Against the next reference in a run, 1 in 600 to 1 in 2,500 one-character
+  slips were seen to pass. 2027/43's code for Riverside is `2229-7QKV`, but `2227-7QKV` with 2027/44
+  gives Oak Hill.
 
 ## A whole intake
 
@@ -125,9 +131,10 @@ they have the same names, in any order or letter case. The next section says wha
   ranking, or the same reason and place. The one exception is a code with a single letter, which is
   always rejected if that's small. A mixture of capitals and small letters is rejected, and any other
   code is read just as it's typed. No code that `encode` makes has a small letter.
-- **A wrong reference.** With the same list, a plain code is rejected with any reference, and a bound
-  one with none. A bound code is also rejected if its reference has one character changed, two
-  neighbours swapped, or one dropped or added at either end. Case and the spaces around it don't count.
+- **A wrong reference.** With the same list and no slip in the code, a plain code is rejected with any
+  reference, and a bound one with none. A bound code is also rejected if its reference has one
+  character changed, two neighbours swapped, or one dropped or added at either end. Case and the
+  spaces around it don't count.
 - **A bound code** is made for the same rankings as a plain one, and has the same form and length.
 - **A refusal.** Once it's read, a ranking is refused exactly when it's empty, begins with a tie,
   names an unknown school, repeats one or is too long. So no new code names two schools that look
@@ -187,9 +194,11 @@ they have the same names, in any order or letter case. The next section says wha
   headings that are printed.
 - A padded sheet of 82 MB gets the answers of the unpadded one, in under 400 MB.
 - The table above, which is what "too long" comes to.
-- Any two changed characters, which includes two that were swapped, get a code rejected, unless they
-  only change its case, as in `2229-7q5n` for `2229-7Q5N`.
+- With the right reference and list, any two changed characters, which includes two that were swapped,
+  get a code rejected, unless they only change its case, as in `2229-7q5n` for `2229-7Q5N`.
 - A code is rejected with a different list. That isn't certain: about 1 wrong list in 800,000 passes
   the check, as does about 1 in 800,000 badly garbled codes. Either can then give a wrong ranking.
-- Other wrong references are rejected. That isn't certain either. The tests count how often
-  references pass for each other, but only those that are numbered in a run after one fixed prefix.
+- Other wrong references are rejected. That isn't certain either. The tests count the pairs that pass
+  for each other: about 1 in 800,000 or fewer in a run after one fixed prefix, 1 in 224,000 among A000
+  to Z999, and 1 in 12,000 among A000 to A999 and P000 to P999. That 1 in 600 to 1 in 2,500
+  one-character slips pass against the next reference in a run was measured, and one such slip is tested.

@@ -380,6 +380,21 @@ test "a code that's typed against the wrong form is rejected" with scenarios {
   })
 }
 
+// README.md warns of these. They can't be mended without spoiling the codes on paper.
+test "a wrong reference can pass, by itself or with a slip that cancels it" with scenarios {
+  with_tool(() => {
+    expect run_command("encode list --family 2027/43 Riverside").stdout == "2229-7QKV\n"
+    expect run_command("decode list --family 2027/43 2227-7QKV") == rejected(messages.mismatch)
+    expect run_command("decode list --family 2027/44 2229-7QKV") == rejected(messages.mismatch)
+    expect run_command("decode list --family 2027/44 2227-7QKV")
+      == CommandResult { stdout: "Oak Hill\n" }
+
+    expect run_command("encode list --family A000 'Oak Hill' Riverside").stdout == "2244-DM8C\n"
+    expect run_command("decode list --family P342 2244-DM8C")
+      == CommandResult { stdout: "Oak Hill\nRiverside\n" }
+  })
+}
+
 test "a bad reference is reported first, and never taken for none" with scenarios {
   family = each("", " ", "A 9", "A_9", "É", "123456789012345678901")
   command = each("encode list Riverside", "decode list 2ADV-J5F7", "encode x", "decode x 2")

@@ -57,16 +57,32 @@ test "a last character that leaves the remainder as it was still changes the off
   expect_slips_to_show(original)
 }
 
-test "about 1 pair of references in 800,000 shares an offset, or fewer" {
-  prefix = each("", "A", "2027/")
-  width = each(0, 6)
-  count = 50_000
+fn count_shared_pairs(references: [Text]) -> Int {
   var holders = Map<Int, Int>(), shared_pairs = 0
-  for number in 0..count {
-    edit earlier = holders.get_or_insert(offset("{prefix}{number.zero_pad(width)}"), 0)
+  for written in references {
+    edit earlier = holders.get_or_insert(offset(written), 0)
     shared_pairs += earlier
     earlier += 1
   }
 
-  expect shared_pairs * 750_000 <= count * (count - 1) / 2
+  shared_pairs
+}
+
+test "in a run after one prefix, about 1 pair of references in 800,000 shares an offset, or fewer" {
+  prefix = each("", "A", "2027/")
+  width = each(0, 6)
+  count = 50_000
+  references = List.filled_by(count, number => "{prefix}{number.zero_pad(width)}")
+  expect count_shared_pairs(references) * 750_000 <= count * (count - 1) / 2
+}
+
+test "with several prefixes, pairs share an offset as often as README.md says" {
+  (letters, thousands) = each(("AP", 12), (characters[..26], 224))
+  var references = List<Text>()
+  for letter in letters.chars {
+    for number in 0..1000 { references.push("{letter}{number.zero_pad(3)}") }
+  }
+
+  pairs = references.size * (references.size - 1) / 2
+  expect (pairs / count_shared_pairs(references) + 500) / 1000 == thousands
 }
