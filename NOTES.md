@@ -1,10 +1,7 @@
 # Notes
 
 ## Open questions
-- Should a code with only one letter be read when that letter is small? The ticket on small letters
-  asks for it. But `2229-3v96` is the printed `2229-3V96` with one character changed, which SPEC.md
-  and rule 2 say must be rejected, and the ticket doesn't name that rule. So it's still rejected. To
-  allow it, the owner would have to say that a letter's case alone isn't a change.
+None.
 
 ## Rules that must always hold
 1. A family gets back the ranking that it gave: every school, in the same order, with the same ties.
