@@ -151,8 +151,8 @@ they have the same names, in any order or letter case. The next section says wha
 - **Reading a sheet** keeps every row after the heading, in order, with all its cells. Only blank rows,
   and blank cells at a row's end, are left out (src/sheet.stet). Which cells count as blank is only
   tested.
-- **A sheet that's accepted** has no cell with a comma after a line break, even in its heading
-  (src/sheet.stet).
+- **A sheet that's accepted** has no cell with a comma after a line break, even in its heading. One
+  that's refused for that has such a cell, and no fault in its quotes (src/sheet.stet).
 - **Each family gets one row,** in order, with its reference as written. The row has the code or the
   ranks that `encode` or `decode` would give that family (src/intake.stet). Writing the rows out as CSV
   is only tested.

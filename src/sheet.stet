@@ -1,6 +1,9 @@
 // Reads and writes a sheet, which is a CSV file with a heading and then a row for each family.
 import csv
+import system
 import unicode
+
+part proofs/sheet
 
 const line_breaks = ascii_set("\n\r")
 
@@ -41,19 +44,30 @@ spec fn could_hold_choices(cell: [u8]) -> Bool {
   }
 }
 
+spec fn hide_no_choices(records: [List<Text>]) -> Bool {
+  every cells in records {
+    every cell in cells { not could_hold_choices(cell) }
+  }
+}
+
 pub fn parse(text: Str) -> List<Row> {
   claim if succeeds { csv.rows(text, ',') returns all and are_rows_of(result, all) }
 
   // No family's choices are hidden in another row's cell, or in the heading's.
-  claim if succeeds and csv.rows(text, ',') returns all {
-    every cells in all {
-      every cell in cells { not could_hold_choices(cell) }
-    }
+  claim if succeeds and csv.rows(text, ',') returns all { hide_no_choices(all) }
+  claim if fails problem and problem is :comma_after_line_break(_) {
+    csv.rows(text, ',') returns all and not hide_no_choices(all)
   }
 
   // Only one row's blank cells are held at a time, since padding can far outweigh the families.
   var reader = csv.reader(text, ','), rows = List<Row>(), joined_line: Int? = none
+  spec var records = List<List<Text>>()
   while (reader.next() catch e { fail explain(e, text) }) {
+    invariant has_read(reader, records, text)
+    invariant are_filled_rows(rows, records)
+    invariant (joined_line is none) == hide_no_choices(records)
+
+    spec records = records + [reader.row]
     if not has_content(reader.row) { continue }
     joined_line = joined_line else line_of_joined_cell(reader.row, reader.line)
     rows.push(row_of(reader.row))
@@ -78,11 +92,15 @@ fn row_of(cells: [Text]) -> Row {
 // Returns where the row's first cell begins that has a comma after a line break. Two stray quotes
 // make valid CSV, with one such cell in place of the rows between them.
 fn line_of_joined_cell(cells: [Text], first_line: Size) -> Int? {
+  claim (result is not none) == any cell in cells { could_hold_choices(cell) }
+
   at = try cells.find_where(cell => has_comma_after_line_break(cell))
-  first_line + cells[..at].sum(cell => cell.count("\n"))
+  first_line + cells[..at].join("").count("\n")
 }
 
 fn has_comma_after_line_break(cell: [u8]) -> Bool {
+  claim result == could_hold_choices(cell)
+
   cell.find_in(line_breaks) is some(at) and cell[at..].has(',')
 }
 
