@@ -7,10 +7,8 @@ pub proof fn slip_changes_offset(key: [u8], copied: [u8], slip: Slip) {
   match slip {
     :changed(at) => same_ending_keeps_apart(key, copied, key.size - at - 1)
     :swapped(at) => {
-      swap_changes_remainder(key[..at], key[at], key[at + 1])
-      prove copied[..at + 2] == key[..at] + [key[at + 1], key[at]]
-
       // The remainders differ just after the swap, and the rest is the same.
+      swap_changes_remainder(key[..at], key[at], key[at + 1])
       same_ending_keeps_apart(key, copied, key.size - at - 2)
     }
     :lost_an_end => lost_end_changes_offset(key, copied)
