@@ -78,7 +78,7 @@ None.
 - A reference is 1 to 20 ASCII letters, digits, hyphens or slashes. Case doesn't count, and leading
   zeros do. Nor do the spaces around it count, which are those that don't count around a name.
 - Changing its first or last character to a space drops that character. So a reference with one
-  character dropped or added at either end always gets the code rejected too.
+  character dropped or added at either end always gets a correctly copied code rejected too.
 - `--family` takes the next argument, even one that begins with a hyphen. It's refused if it's given
   more than once, even with the same reference. `--bound` may be repeated.
 - With ranks on the command line, `encode` refuses a reference that would find a school as a choice.

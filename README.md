@@ -94,8 +94,8 @@ another family's form. Without it, a code is *plain*.
   unclosed quote. NOTES.md has the exact rules.
 - **It's also refused if any cell has a comma anywhere after a line break** (LF or CR), even in the
   heading. Two stray quotes, such as ditto marks, make one such cell of all the rows between them.
-  The message gives the line where the first one begins. Other cells may have line breaks, so if a
-  wrapped heading is refused, take out its comma or its line break.
+  The message gives the line where the first such cell begins. Other cells may have line breaks, so
+  if a wrapped heading is refused, take out its comma or its line break.
 - **That can't catch stray quotes with no comma after a line break between them.** They may be on one
   line, or the second may be in the next row's reference, with at most rows that have no comma in
   between. With the lines `reference,"first` and `A1",Oak Hill`, A1 is part of the heading. With
@@ -103,8 +103,8 @@ another family's form. Without it, a code is *plain*.
   many rows as families.
 - **In a spreadsheet, import every column as text.** Cells are printed as they were written, and a
   spreadsheet may otherwise drop a reference's leading zeros, make it a date or run it as a formula.
-- 100,000 families take a second or two. Blank rows, and blank cells at a row's end, take about as
-  much memory as they do in the file: 5,000 families padded to 16,384 columns need under 100 MB.
+- 100,000 families take a second or two. Blank rows, and blank cells at a row's end, are dropped as
+  each row is read, so 5,000 families padded to 16,384 columns need little more than their 82 MB file.
 
 ## What's proved
 
