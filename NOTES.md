@@ -13,27 +13,25 @@ None.
 5. Decoding never shows a ranking that couldn't have been encoded, such as one with a line of the
    list twice. But an old code, from a list that `encode` now refuses, still shows all that it
    named, even two spellings of one school.
-6. Every code that's been printed decodes as it always has, and a ranking's code never changes.
+6. Printed codes keep their meaning, and a ranking's code never changes. So the alphabet of capitals
+   and digits, the check, the packing, the way that the list is sorted and fingerprinted, and the way
+   that a reference goes into the check can't change.
 7. No new code names two schools that look alike.
 8. A name that looks like a listed school finds that school, and never another. This wins over rule
    6 for the one spelling where they clash: a Greek iota subscript, then a left-out character, then
    an accent. "ᾳ", U+200B, U+0301 finds "ᾴ", though it once found a line that's spelled "αι", U+200B,
-   U+0301. Printed codes decode as before.
-9. A bound code gives its ranking back with its own reference. Copied correctly, it's rejected with
-   no reference, or if one character of the reference is changed or two neighbours are swapped. A
-   plain code that's copied correctly is rejected with any reference.
-10. A bound code has the form and length of the plain one, and rules 1 to 8 hold for it too.
-11. Every family in a sheet gets exactly one row, in order, with its own code or ranking, just as the
+   U+0301.
+9. A bound code has the form and length of the plain one, and with its own reference, rules 1 to 8
+   hold for it too. Copied correctly, it's rejected with no reference, or if one character of the
+   reference is changed or two neighbours are swapped. A plain code that's copied correctly is
+   rejected with any reference.
+10. Every family in a sheet gets exactly one row, in order, with its own code or ranking, just as the
     single command gives it, or a problem.
-12. A code that's read in small letters gives the very ranking that its capitals give.
-13. Codes are printed in capitals, and one that's typed as it was printed gets the answer that it
-    always has.
-14. A sheet that's accepted has no cell with a comma after a line break (LF or CR), so no family's
+11. A code that's read in small letters gives the very ranking that its capitals give.
+12. A sheet that's accepted has no cell with a comma after a line break (LF or CR), so no family's
     choices are hidden in another row's cell.
 
 ## Other rules
-- Printed codes must keep their meaning, so the alphabet, the check, the packing, the way that the
-  list is sorted and fingerprinted, and the way that a reference goes into the check can't change.
 - A code whose letters are all small gets the answer of its capitals: the same ranking, or the same
   reason and place. Small letters are a to z, and capitals A to Z. Nothing else is read as either.
 - The exception is a code with only one letter, whose capital would give a ranking. By rule 2 it's
