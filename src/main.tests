@@ -121,6 +121,19 @@ test "the longest ranking is encoded, and one more school is refused" with scena
   })
 }
 
+test "a code holds every school of a list of 29, but not of 30" with scenarios {
+  names = List.filled_by(30, at => "School {at + 1}")
+  ranks = ["School 9 = School 8"] + names[9..29].reversed() + names[..7].reversed()
+  with_tool(() => {
+    write_file("long", names[..29].join("\n"))
+    expect run_command("encode long --family 2027/7", input: ranks.join("\n"))
+      == CommandResult { stdout: "2FBY-937K-9MQQ-G3H7-CSVP-CX6R-YEAZ-G3KK-X8SM-G4DW\n" }
+    write_file("long", names.join("\n"))
+    expect run_command("encode long", input: names.join("\n"))
+      == refused("it's too long: it names 30 schools, and with this list a code holds at most 29")
+  })
+}
+
 test "a refused ranking gets its reason, and no code" with scenarios {
   with_tool(() => {
     expect run_command("encode list Riverside Yew") == refused(`"Yew" isn't in the list of schools`)
@@ -255,6 +268,28 @@ test "the other office's list may be in another order, but must have the same sc
   })
 }
 
+test "a bound code comes back as the other office's list spells it" with scenarios {
+  with_tool(() => {
+    write_file(
+      "x",
+      "st mary's, kew\r\nRIVERSIDE\r\n\r\n  Oak Hill\r\nelm park\r\nAshgrove Academy\r\n",
+    )
+    expect run_command("decode x --family 2027/0041 2ADV-K35R")
+      == CommandResult { stdout: "Oak Hill\nRIVERSIDE = elm park\nst mary's, kew\n" }
+  })
+}
+
+// README.md warns of this. The added school was found by a search.
+test "a wrong list that passes the check passes it for every code" with scenarios {
+  with_tool(() => {
+    write_file("wrong", school_list + "Academy 2222292\n")
+    expect Schools.parse(school_list + "Academy 2222292\n").fingerprint
+      == Schools.parse(school_list).fingerprint
+    expect run_command("decode list 2229-W9X8") == CommandResult { stdout: "Riverside\n" }
+    expect run_command("decode wrong 2229-W9X8") == CommandResult { stdout: "Oak Hill\n" }
+  })
+}
+
 test "no code at all is a bad command line" with scenarios {
   with_tool(() => {
     expect run_command("decode list")
@@ -324,6 +359,16 @@ test "a name finds the school that it looks like" with scenarios {
     expect run_command("encode list", input: pasted) == CommandResult { stdout: "2ADV-J5F7\n" }
     expect run_command("encode x 'Oak Hill' 'Ashgrove Academy = Oak\u{a0}Hill'")
       == refused("\"Oak\u{a0}Hill\" is named more than once")
+  })
+}
+
+// README.md warns of this.
+test "names that differ by a joiner, a variation selector or a Cyrillic letter are two schools"
+    with scenarios {
+  with_tool(() => {
+    write_file("x", "Oak Hill\n\u{41e}ak Hill\nOak Hill\u{fe0f}\nOak Hill\u{200d}\n")
+    expect run_command("encode x '\u{41e}ak Hill' 'Oak Hill\u{200d} = Oak Hill' 'Oak Hill\u{fe0f}'")
+      == CommandResult { stdout: "27YZ-4CQB\n" }
   })
 }
 
@@ -467,6 +512,19 @@ test "a forgotten reference doesn't swallow the first choice" with scenarios {
   })
 }
 
+// README.md warns of the first.
+test "a misspelled school passes for a forgotten reference, unless it can't be one" with scenarios {
+  with_tool(() => {
+    bound = run_command("encode list --family Riversde 'Oak Hill'").stdout.trim()
+    expect run_command("decode list --family Riversde {bound}")
+      == CommandResult { stdout: "Oak Hill\n" }
+    expect run_command("encode list --family 'Oak Hill' Riverside") == stopped(
+      2,
+      "can't use the reference: it should be 1 to 20 ASCII letters, digits, hyphens or slashes",
+    )
+  })
+}
+
 test "a reference is refused just if it would find a school, and only beside ranks" with scenarios {
   word = each("RIVERSIDE", "a-b/1", "weiss", "kew", "River", "OakHill", "Ecole", "A1")
   padding = each("", "\t\u{a0}\u{85}")
@@ -541,6 +599,26 @@ test "a sheet from a spreadsheet gets a code for each family" with scenarios {
       }
 
     expect run_sheet("encode-all", "reference\n")
+      == CommandResult { stdout: "reference,code,problem\n" }
+  })
+}
+
+// README.md warns of this.
+test "ranks are read from left to right, whatever the heading calls them" with scenarios {
+  text = "Reference,Second,First\r\n,,,,,\r\nA1,Riverside,Oak Hill,,,\r\n\r\n"
+    + "a2,Elm Park = Ashgrove Academy, ,\"\"\r\nRiverside,Oak Hill"
+  with_tool(() => {
+    expect run_sheet("encode-all --bound", text) == CommandResult {
+      stdout: "reference,code,problem\nA1,224R-3ZEK,\na2,2237-3W2T,\nRiverside,2227-AN8J,\n",
+    }
+  })
+}
+
+// README.md warns of this.
+test "U+0085 and U+2028 don't end a row, so a sheet can be one long heading" with scenarios {
+  end = each("\u{85}", "\u{2028}")
+  with_tool(() => {
+    expect run_sheet("encode-all", "reference,first{end}A1,Riverside{end}")
       == CommandResult { stdout: "reference,code,problem\n" }
   })
 }
@@ -642,6 +720,19 @@ test "a row's first problem is the one that's given" with scenarios {
         " B1,the reference is on more than one row",
         "B01,the row should have one code and nothing after it",
       ])
+  })
+}
+
+test "a good code isn't decoded if its row's reference is repeated or malformed" with scenarios {
+  text = "reference,code\nA1,2ADV-J5F7\n a1 ,2229-W9X8\nA 3,223A-WCCK\nA4\n"
+  with_tool(() => {
+    expect run_sheet("decode-all", text) == with_problems("4 of 4", [
+      "reference,problem",
+      "A1,the reference is on more than one row",
+      " a1 ,the reference is on more than one row",
+      "A 3,the reference is missing or malformed",
+      "A4,the row should have one code and nothing after it",
+    ])
   })
 }
 
