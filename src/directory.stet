@@ -2,7 +2,7 @@
 // since one that's refused here may have codes on paper.
 import unicode
 import ./looks { look_key }
-import ./schools { ListError, Schools }
+import ./schools { ListError, SchoolList, Schools }
 
 part proofs/directory
 
@@ -48,35 +48,37 @@ spec fn is_first_problem(problem: ListError, lines: [Str]) -> Bool {
   }
 }
 
-pub fn Directory.parse(text: Str) -> Directory {
-  claim succeeds == (Schools.parse(text) returns _ and can_be_told_apart(text.lines()))
-  claim if succeeds {
-    Schools.parse(text) returns list and identical(list, result.list)
+pub Directory is SchoolList {
+  fn parse(text: Str) -> Directory {
+    claim succeeds == (Schools.parse(text) returns _ and can_be_told_apart(text.lines()))
+    claim if succeeds {
+      Schools.parse(text) returns list and identical(list, result.list)
+    }
+
+    // A problem that would stop `decode` too comes first, wherever it is in the file.
+    claim if fails problem {
+      (Schools.parse(text) fails first and first == problem)
+        or (Schools.parse(text) returns _ and is_first_problem(problem, text.lines()))
+    }
+
+    list = Schools.parse(text)
+    var listings = Map<Text, Listing>()
+    lines = text.lines()
+    for index, written in lines {
+      invariant can_be_told_apart(lines[..index])
+      invariant locates_looks(listings, lines, index)
+
+      line = index + 1
+      name = unicode.trim(written)
+      if name.is_empty() { continue }
+      key = look_key(name)
+      if key.is_empty() { fail ListError.has_hidden_character(line) }
+      if listings.get(key) is some(first) { fail ListError.listed_twice(first.line, line) }
+      listings[key] = Listing { name, line }
+    }
+
+    Directory { list, listings }
   }
-
-  // A problem that would stop `decode` too comes first, wherever it is in the file.
-  claim if fails problem {
-    (Schools.parse(text) fails first and first == problem)
-      or (Schools.parse(text) returns _ and is_first_problem(problem, text.lines()))
-  }
-
-  list = Schools.parse(text)
-  var listings = Map<Text, Listing>()
-  lines = text.lines()
-  for index, written in lines {
-    invariant can_be_told_apart(lines[..index])
-    invariant locates_looks(listings, lines, index)
-
-    line = index + 1
-    name = unicode.trim(written)
-    if name.is_empty() { continue }
-    key = look_key(name)
-    if key.is_empty() { fail ListError.has_hidden_character(line) }
-    if listings.get(key) is some(first) { fail ListError.listed_twice(first.line, line) }
-    listings[key] = Listing { name, line }
-  }
-
-  Directory { list, listings }
 }
 
 // Returns the position in the list of the school that `name` looks like.

@@ -14,7 +14,7 @@ import ./intake { Report }
 import ./messages
 import ./ranking { Preference }
 import ./reference { Reference }
-import ./schools { ListError, Schools }
+import ./schools { ListError, SchoolList, Schools }
 import ./sheet { Row }
 
 // Turns a family's ranked school choices into a short code, and back.
@@ -47,14 +47,6 @@ SheetBinding is cli.Cli
 // A stray space splits a code into several arguments, and is a slip like any other.
 type Words = List<cli.AnyText> where it.size > 0
 
-fn as_typed(words: [cli.AnyText]) -> Text {
-  // Nothing is tidied up, which could hide a slip.
-  claim if words.size == 1 { result == words[0].text() }
-  claim if words.size > 1 { result.has(' ') }
-
-  words.map(word => word.text()).join(" ")
-}
-
 table Trouble   | exit_code: u8 | prefix: Str {
   refused       | 1             | "ranking refused"
   rejected      | 1             | "code rejected"
@@ -69,6 +61,199 @@ table Trouble   | exit_code: u8 | prefix: Str {
 type Failure { trouble: Trouble, reason: Text }
 
 fn stop(trouble: Trouble, reason: Str) -> never { fail Failure { trouble, reason } }
+
+fn main() -> u8 {
+  // The command that was given is run once, and only help is printed beside its output.
+  claim after cli.read<Command> returned given { run(given) called }
+  claim run.calls.size <= 1
+  claim never uses Stdout except [run, cli.read, cli.report]
+
+  // A script can't take a failure for a success.
+  claim if run called { (result == 0) == (run returned _) }
+
+  // Only `reject_repeats` refuses a second --family. Without it the last one would count, and two
+  // families' choices would become one ranking. It still lets --bound be repeated.
+  command = cli.read<Command>("choices", reject_repeats: true) catch e { return cli.report(e) }
+  run(command) catch failure {
+    message = "choices: {failure.trouble.prefix}: {failure.reason}"
+    return io.report(failure.trouble.exit_code, system.unquoted_line(message))
+  }
+
+  0
+}
+
+fn run(command: Command) {
+  // Only the command that was given is run, and its output and its outcome are passed on unchanged.
+  claim match command {
+    :encode(file, ranks, binding) => encode(file, ranks, binding) called
+    :decode(file, words, binding) => decode(file, words, binding) called
+    :encode_all(file, sheet_file, binding) => encode_all(file, sheet_file, binding) called
+    :decode_all(file, sheet_file, binding) => decode_all(file, sheet_file, binding) called
+  }
+
+  claim encode.calls.size + decode.calls.size + encode_all.calls.size + decode_all.calls.size <= 1
+  claim never uses Stdout except [encode, decode, encode_all, decode_all]
+  claim if succeeds {
+    encode returned _ or decode returned _ or encode_all returned _ or decode_all returned _
+  }
+
+  claim if fails failure {
+    encode failed (failure)
+      or decode failed (failure)
+      or encode_all failed (failure)
+      or decode_all failed (failure)
+  }
+
+  match command {
+    :encode(file, ranks, binding) => encode(file, ranks, binding)
+    :decode(file, words, binding) => decode(file, words, binding)
+    :encode_all(file, sheet_file, binding) => encode_all(file, sheet_file, binding)
+    :decode_all(file, sheet_file, binding) => decode_all(file, sheet_file, binding)
+  }
+}
+
+fn encode(file: cli.File, ranks: [Text], binding: Binding) {
+  // It prints just the code for what was read, and no school on the command line is left out of
+  // that by being taken for the reference.
+  claim if succeeds {
+    any read_list<Directory>(named) returned directory {
+      any read_ranking(written) returned given {
+        named.path() == file.path()
+          and written == ranks
+          and not (ranks.size > 0 and names_school(binding, directory))
+          and read_family(binding) returns family
+          and codec.encode(given, directory, family) returns text
+          and io.printed() == text.bytes + "\n"
+      }
+    }
+  }
+
+  claim if fails failure and failure.trouble is not :lost_output { io.printed() == "" }
+
+  // A good ranking is never turned away: each trouble has its cause.
+  claim if fails failure {
+    match failure.trouble {
+      :refused => read_ranking(ranks) failed _
+        or any read_list<Directory>(named) returned directory {
+          any read_ranking(written) returned given {
+            named.path() == file.path()
+              and written == ranks
+              and read_family(binding) returns family
+              and codec.encode(given, directory, family) fails _
+          }
+        }
+      :bad_reference => is_malformed(binding)
+        or any read_list<Directory>(named) returned directory {
+          named.path() == file.path() and ranks.size > 0 and names_school(binding, directory)
+        }
+      :bad_list => read_list<Directory> failed _
+      :bad_input => read_ranking(ranks) failed _
+      :lost_output => io.write_stdout failed _
+      :rejected | :row_problems | :bad_sheet => false
+    }
+  }
+
+  family = read_family(binding)
+  directory = read_list<Directory>(file)
+  if not ranks.is_empty() { refuse_school_as_reference(binding, directory) }
+  text = clerk.encode(directory, read_ranking(ranks), family) catch clerk.Problem(e) {
+    stop(:refused, e.reason)
+  }
+
+  print(text + "\n")
+}
+
+fn decode(file: cli.File, words: [cli.AnyText], binding: Binding) {
+  // It prints just the ranking for the code that was typed.
+  claim if succeeds {
+    any read_list<Schools>(named) returned list {
+      named.path() == file.path()
+        and read_family(binding) returns family
+        and codec.decode(as_typed(words), list, family) returns back
+        and io.printed() == ranking.format(back)
+    }
+  }
+
+  claim if fails failure and failure.trouble is not :lost_output { io.printed() == "" }
+
+  // A good code is never turned away: each trouble has its cause.
+  claim if fails failure {
+    match failure.trouble {
+      :rejected => any read_list<Schools>(named) returned list {
+        named.path() == file.path()
+          and read_family(binding) returns family
+          and codec.decode(as_typed(words), list, family) fails _
+      }
+      :bad_reference => is_malformed(binding)
+      :bad_list => read_list<Schools> failed _
+      :lost_output => io.write_stdout failed _
+      :refused | :bad_input | :row_problems | :bad_sheet => false
+    }
+  }
+
+  family = read_family(binding)
+  back = clerk.decode(read_list<Schools>(file), as_typed(words), family) catch clerk.Problem(e) {
+    stop(:rejected, e.reason)
+  }
+
+  print(ranking.format(back))
+}
+
+fn encode_all(file: cli.File, sheet_file: cli.File, binding: SheetBinding) {
+  // It prints the whole report for what was read, even if some rows have problems.
+  claim if succeeds or (fails failure and failure.trouble == :row_problems) {
+    any read_list<Directory>(named) returned directory {
+      any read_sheet(named_sheet) returned rows {
+        report = intake.encode_all(directory, rows, binding.bound)
+        named.path() == file.path()
+          and named_sheet.path() == sheet_file.path()
+          and io.printed() == sheet.format(report.heading, report.lines)
+          and succeeds == (report.problem_count == 0)
+      }
+    }
+  }
+
+  // A good sheet is never turned away: each other trouble has its cause.
+  claim if fails failure {
+    match failure.trouble {
+      :row_problems => true
+      :bad_list => read_list<Directory> failed _ and io.printed() == ""
+      :bad_sheet => read_sheet failed _ and io.printed() == ""
+      :lost_output => io.write_stdout failed _
+      :refused | :rejected | :bad_reference | :bad_input => false
+    }
+  }
+
+  print_report(intake.encode_all(read_list<Directory>(file), read_sheet(sheet_file), binding.bound))
+}
+
+fn decode_all(file: cli.File, sheet_file: cli.File, binding: SheetBinding) {
+  // It prints the whole report for what was read, even if some rows have problems.
+  claim if succeeds or (fails failure and failure.trouble == :row_problems) {
+    any read_list<Schools>(named) returned list {
+      any read_sheet(named_sheet) returned rows {
+        report = intake.decode_all(list, rows, binding.bound)
+        named.path() == file.path()
+          and named_sheet.path() == sheet_file.path()
+          and io.printed() == sheet.format(report.heading, report.lines)
+          and succeeds == (report.problem_count == 0)
+      }
+    }
+  }
+
+  // A good sheet is never turned away: each other trouble has its cause.
+  claim if fails failure {
+    match failure.trouble {
+      :row_problems => true
+      :bad_list => read_list<Schools> failed _ and io.printed() == ""
+      :bad_sheet => read_sheet failed _ and io.printed() == ""
+      :lost_output => io.write_stdout failed _
+      :refused | :rejected | :bad_reference | :bad_input => false
+    }
+  }
+
+  print_report(intake.decode_all(read_list<Schools>(file), read_sheet(sheet_file), binding.bound))
+}
 
 // Whether `family` is the reference that was given, or none if none was.
 spec fn is_family(family: Reference?, binding: Binding) -> Bool {
@@ -102,42 +287,29 @@ fn refuse_school_as_reference(binding: Binding, directory: Directory) {
   }
 }
 
-fn read_list(file: cli.File) -> Text {
-  io.read_text(file.path()) catch e { stop(:bad_list, "{e}") }
-}
-
-fn read_schools(file: cli.File) -> Schools {
+fn read_list<T: SchoolList + Owned>(file: cli.File) -> T {
   claim if succeeds {
     any io.read_text(path, _) returned text {
-      path == file.path() and Schools.parse(text) returns list and identical(list, result)
+      path == file.path() and T.parse(text) returns list and identical(list, result)
     }
   }
 
   claim if fails failure { failure.trouble == :bad_list }
   claim if fails {
-    io.read_text failed _ or any io.read_text(path, _) returned text {
-      path == file.path() and Schools.parse(text) fails _
-    }
+    io.read_text failed _
+      or any io.read_text(path, _) returned text { path == file.path() and T.parse(text) fails _ }
   }
 
-  Schools.parse(read_list(file)) catch ListError(e) { stop(:bad_list, messages.list_error(e)) }
+  text = io.read_text(file.path()) catch e { stop(:bad_list, "{e}") }
+  T.parse(text) catch ListError(e) { stop(:bad_list, messages.list_error(e)) }
 }
 
-fn read_directory(file: cli.File) -> Directory {
-  claim if succeeds {
-    any io.read_text(path, _) returned text {
-      path == file.path() and Directory.parse(text) returns parsed and identical(parsed, result)
-    }
-  }
+fn as_typed(words: [cli.AnyText]) -> Text {
+  // Nothing is tidied up, which could hide a slip.
+  claim if words.size == 1 { result == words[0].text() }
+  claim if words.size > 1 { result.has(' ') }
 
-  claim if fails failure { failure.trouble == :bad_list }
-  claim if fails {
-    io.read_text failed _ or any io.read_text(path, _) returned text {
-      path == file.path() and Directory.parse(text) fails _
-    }
-  }
-
-  Directory.parse(read_list(file)) catch ListError(e) { stop(:bad_list, messages.list_error(e)) }
+  words.map(word => word.text()).join(" ")
 }
 
 fn read_typed_ranks() -> Text {
@@ -210,159 +382,4 @@ fn print_report(report: Report) {
   if report.problem_count > 0 {
     stop(:row_problems, "{report.problem_count} of {report.lines.size} families")
   }
-}
-
-fn run(command: Command) {
-  // What's printed is the codec's answer for what was read, and nothing else.
-  claim if succeeds and command is :encode(file, ranks, binding) {
-    any read_directory(named) returned directory {
-      any read_ranking(written) returned given {
-        named.path() == file.path()
-          and written == ranks
-          and read_family(binding) returns family
-          and codec.encode(given, directory, family) returns text
-          and io.printed() == text.bytes + "\n"
-      }
-    }
-  }
-
-  // No school on the command line is left out of the code by being taken for the reference.
-  claim if succeeds and command is :encode(file, ranks, binding) and ranks.size > 0 {
-    any read_directory(named) returned directory {
-      named.path() == file.path() and not names_school(binding, directory)
-    }
-  }
-
-  claim if succeeds and command is :decode(file, words, binding) {
-    any read_schools(named) returned list {
-      named.path() == file.path()
-        and read_family(binding) returns family
-        and codec.decode(as_typed(words), list, family) returns back
-        and io.printed() == ranking.format(back)
-    }
-  }
-
-  // A sheet's whole report is printed, even if some rows have problems.
-  spec is_reported = succeeds or (fails failure and failure.trouble == :row_problems)
-  claim if is_reported and command is :encode_all(file, sheet_file, binding) {
-    any read_directory(named) returned directory {
-      any read_sheet(named_sheet) returned rows {
-        report = intake.encode_all(directory, rows, binding.bound)
-        named.path() == file.path()
-          and named_sheet.path() == sheet_file.path()
-          and io.printed() == sheet.format(report.heading, report.lines)
-          and succeeds == (report.problem_count == 0)
-      }
-    }
-  }
-
-  claim if is_reported and command is :decode_all(file, sheet_file, binding) {
-    any read_schools(named) returned list {
-      any read_sheet(named_sheet) returned rows {
-        report = intake.decode_all(list, rows, binding.bound)
-        named.path() == file.path()
-          and named_sheet.path() == sheet_file.path()
-          and io.printed() == sheet.format(report.heading, report.lines)
-          and succeeds == (report.problem_count == 0)
-      }
-    }
-  }
-
-  claim if fails failure and failure.trouble is not :lost_output | :row_problems {
-    io.printed() == ""
-  }
-
-  // A good ranking or code is never turned away: each trouble has its cause.
-  claim if fails failure and command is :encode(file, ranks, binding) {
-    match failure.trouble {
-      :refused => read_ranking(ranks) failed _ or any read_directory(named) returned directory {
-        any read_ranking(written) returned given {
-          named.path() == file.path()
-            and written == ranks
-            and read_family(binding) returns family
-            and codec.encode(given, directory, family) fails _
-        }
-      }
-      :rejected | :row_problems | :bad_sheet => false
-      :bad_reference => is_malformed(binding) or any read_directory(named) returned directory {
-        named.path() == file.path() and ranks.size > 0 and names_school(binding, directory)
-      }
-      :bad_list => read_directory failed _
-      :bad_input => read_ranking(ranks) failed _
-      :lost_output => io.write_stdout failed _
-    }
-  }
-
-  claim if fails failure and command is :decode(file, words, binding) {
-    match failure.trouble {
-      :rejected => any read_schools(named) returned list {
-        named.path() == file.path()
-          and read_family(binding) returns family
-          and codec.decode(as_typed(words), list, family) fails _
-      }
-      :refused | :bad_input | :row_problems | :bad_sheet => false
-      :bad_reference => is_malformed(binding)
-      :bad_list => read_schools failed _
-      :lost_output => io.write_stdout failed _
-    }
-  }
-
-  claim if fails failure and command is :encode_all(_, _, _) | :decode_all(_, _, _) {
-    match failure.trouble {
-      :row_problems => true
-      :refused | :rejected | :bad_reference | :bad_input => false
-      :bad_list => if command is :encode_all(_, _, _) {
-        read_directory failed _
-      } else {
-        read_schools failed _
-      }
-      :bad_sheet => read_sheet failed _
-      :lost_output => io.write_stdout failed _
-    }
-  }
-
-  match command {
-    :encode(file, ranks, binding) => {
-      family = read_family(binding)
-      directory = read_directory(file)
-      if not ranks.is_empty() { refuse_school_as_reference(binding, directory) }
-      text = clerk.encode(directory, read_ranking(ranks), family) catch clerk.Problem(e) {
-        stop(:refused, e.reason)
-      }
-
-      print(text + "\n")
-    }
-    :decode(file, words, binding) => {
-      family = read_family(binding)
-      back = clerk.decode(read_schools(file), as_typed(words), family) catch clerk.Problem(e) {
-        stop(:rejected, e.reason)
-      }
-
-      print(ranking.format(back))
-    }
-    :encode_all(file, sheet_file, binding) => {
-      print_report(intake.encode_all(read_directory(file), read_sheet(sheet_file), binding.bound))
-    }
-    :decode_all(file, sheet_file, binding) => {
-      print_report(intake.decode_all(read_schools(file), read_sheet(sheet_file), binding.bound))
-    }
-  }
-}
-
-fn main() -> u8 {
-  // The command that was given is run once, and only help is printed beside its output.
-  claim after cli.read<Command> returned given { run(given) called }
-  claim run.calls.size <= 1
-  claim never uses Stdout except [run, cli.read, cli.report]
-
-  // A script can't take a failure for a success.
-  claim if run called { (result == 0) == (run returned _) }
-
-  command = cli.read<Command>("choices", reject_repeats: true) catch e { return cli.report(e) }
-  run(command) catch failure {
-    message = "choices: {failure.trouble.prefix}: {failure.reason}"
-    return io.report(failure.trouble.exit_code, system.unquoted_line(message))
-  }
-
-  0
 }

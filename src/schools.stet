@@ -26,6 +26,9 @@ pub type ListError =
   | has_hidden_character(line: Int)
   | listed_twice(first_line: Int, line: Int)
 
+// Encoding asks more of a list than decoding does, so each reads the file as its own type.
+pub trait SchoolList { parse(text: Str) -> Self fails ListError }
+
 spec fn indexes(positions: Map<Text, Size>, names: [Text]) -> Bool {
   (every at in 0..names.size { positions.get(name_key(names[at])) == at })
     and every key, at in positions { at < names.size and name_key(names[at]) == key }
@@ -82,25 +85,27 @@ spec fn is_first_problem(problem: ListError, lines: [Str]) -> Bool {
   }
 }
 
-// Reads a name from each line that isn't blank.
-pub fn Schools.parse(text: Str) -> Schools {
-  claim succeeds == (are_usable(text.lines()) and names_in(text.lines()).size > 0)
-  claim if succeeds { is_permutation(result.names, names_in(text.lines())) }
-  claim if fails problem { is_first_problem(problem, text.lines()) }
+pub Schools is SchoolList {
+  // Reads a name from each line that isn't blank.
+  fn parse(text: Str) -> Schools {
+    claim succeeds == (are_usable(text.lines()) and names_in(text.lines()).size > 0)
+    claim if succeeds { is_permutation(result.names, names_in(text.lines())) }
+    claim if fails problem { is_first_problem(problem, text.lines()) }
 
-  var names = List<Text>(), positions = Map<Text, Size>()
-  entries = sorted_entries(text)
-  for at, entry in entries {
-    invariant names == entries[..at].map(done => done.name)
-    invariant positions.keys() == entries[..at].map(done => done.key)
+    var names = List<Text>(), positions = Map<Text, Size>()
+    entries = sorted_entries(text)
+    for at, entry in entries {
+      invariant names == entries[..at].map(done => done.name)
+      invariant positions.keys() == entries[..at].map(done => done.key)
 
-    key = name_key(entry.name)
-    positions[key] = names.size
-    names.push(entry.name)
+      key = name_key(entry.name)
+      positions[key] = names.size
+      names.push(entry.name)
+    }
+
+    if names.is_empty() { fail ListError.no_schools }
+    Schools { fingerprint: fingerprint_of(positions.keys()), names, positions }
   }
-
-  if names.is_empty() { fail ListError.no_schools }
-  Schools { fingerprint: fingerprint_of(positions.keys()), names, positions }
 }
 
 type Entry { name: Text, key: Text }
