@@ -1,9 +1,7 @@
 import random
-import ./samples { Pasted }
+import ./samples { Pasted, numbered_schools }
 
-fn numbered_schools(count: Int) -> Directory {
-  Directory.parse(List.filled_by(count, number => "School {number}").join("\n"))
-}
+fn numbered_list(count: Int) -> Directory { Directory.parse(numbered_schools(count)) }
 
 // Returns `size` different schools of the list, in a random order and with random ties.
 fn random_ranking(list: Schools, size: Int, seed: u64) -> List<Preference> {
@@ -19,7 +17,7 @@ type RankingSize = Int where 1 <= it <= 20
 fn family_of(written: Str) -> Reference? { Reference.parse(written) else panic("a reference") }
 
 test "a ranking comes back whole" (count: ListSize, size: RankingSize, seed: u64) {
-  directory = numbered_schools(count)
+  directory = numbered_list(count)
   given = random_ranking(directory.list, min(size, count), seed)
   expect decode(encode(given, directory), directory.list) == given
 }
@@ -36,7 +34,7 @@ test "a bound code comes back with its own reference, and only in its check is i
   seed: u64,
   number: u32,
 ) {
-  directory = numbered_schools(count)
+  directory = numbered_list(count)
   given = random_ranking(directory.list, min(size, count), seed)
   plain = encode(given, directory)
   bound = encode(given, directory, family_of("ab/{number}"))
@@ -70,7 +68,7 @@ fn expect_slips_rejected(text: Str, list: Schools, family: Reference?) {
 }
 
 test "any character changed, dropped or added gets a code rejected" {
-  directory = numbered_schools(100)
+  directory = numbered_list(100)
   family = each(none, family_of("2027/0041"))
   text = encode(random_ranking(directory.list, each(1, 5, 23), 1), directory, family)
   expect_slips_rejected(text, directory.list, family)
@@ -91,7 +89,7 @@ fn code_with_letters(count: Int, directory: Directory) -> (Text, Reference?) {
 }
 
 test "any slip gets a code rejected, even one that leaves it with no capitals" {
-  directory = numbered_schools(5)
+  directory = numbered_list(5)
   (text, family) = code_with_letters(each(0, 1, 2), directory)
   expect_slips_rejected(text, directory.list, family)
 }
@@ -112,14 +110,14 @@ test "a code comes back from small letters, unless it has only one letter" (
   size: RankingSize,
   seed: u64,
 ) {
-  directory = numbered_schools(count)
+  directory = numbered_list(count)
   given = random_ranking(directory.list, min(size, count), seed)
   expect_small_letters_read(given, directory, none)
   expect_small_letters_read(given, directory, family_of("{seed}"))
 }
 
-test "so does a short code, which often has few letters" {
-  directory = numbered_schools(5)
+test "a short code, which often has few letters, comes back from small letters unless it has one" {
+  directory = numbered_list(5)
   given = ranking.parse(["School 0"])
   for number in 0..1000 {
     expect_small_letters_read(given, directory, family_of("{number}"))
@@ -127,13 +125,13 @@ test "so does a short code, which often has few letters" {
 }
 
 test "any slip in a code that's typed in small letters gets it rejected" {
-  directory = numbered_schools(5)
+  directory = numbered_list(5)
   (text, family) = code_with_letters(each(2, 3, 4), directory)
   expect_slips_rejected(text.lower_ascii(), directory.list, family)
 }
 
 test "any two characters swapped get a code rejected" {
-  directory = numbered_schools(100)
+  directory = numbered_list(100)
   family = each(none, family_of("2027/0041"))
   text = encode(random_ranking(directory.list, each(1, 5, 23), 2), directory, family)
   for later in 0..text.size {
@@ -146,16 +144,16 @@ test "any two characters swapped get a code rejected" {
 }
 
 test "a code from another list is rejected" {
-  directory = numbered_schools(20)
+  directory = numbered_list(20)
   text = encode(random_ranking(directory.list, 5, 3), directory)
-  expect decode(text, numbered_schools(each(19, 21)).list) fails code.FailedCheck {}
+  expect decode(text, numbered_list(each(19, 21)).list) fails code.FailedCheck {}
 }
 
 test "a code with the right check is accepted only if encoding gives it" (
   groups: List<spelling.Group>,
   count: ListSize,
 ) {
-  directory = numbered_schools(count)
+  directory = numbered_list(count)
   text = code.seal(groups, directory.list.fingerprint)
   preferences = decode(text, directory.list) catch NotARanking(_) { return }
   expect encode(preferences, directory) == text
@@ -166,7 +164,7 @@ test "a ranking that has no code is refused with the reason" {
   expect encode(ranking.parse(["Oak", "Yew"]), directory) fails UnknownSchool { name: "Yew" }
   expect encode(ranking.parse(["Oak", "Elm = oak"]), directory) fails packing.Refusal.repeated(2)
 
-  long = numbered_schools(100)
+  long = numbered_list(100)
   expect encode(random_ranking(long.list, 24, 4), long) fails packing.Refusal.too_long(24, 23)
 }
 

@@ -1,6 +1,11 @@
-// Awkward names and spacing, for tests to draw from.
+// Names for tests to draw from, most of them awkward or oddly spaced.
 import random
 import unicode
+
+// "School 0", "School 1" and so on, one on each line. It serves as a list or as a ranking.
+pub fn numbered_schools(count: Int) -> Text {
+  List.filled_by(count, number => "School {number}\n").join("")
+}
 
 // Marks that could be taken for a separator, a comment or an option, and letters whose bytes end as
 // those of a space do.
