@@ -1,19 +1,7 @@
 #!/bin/sh
 # Runs the built program, $PROGRAM, in an empty folder, on a sheet of 100,000 families.
 set -eu
-
-# Runs a command with its output in `out`, and checks its exit code and its message.
-expect_exit() {
-  expected_code=$1
-  expected_message=$2
-  shift 2
-  code=0
-  "$@" > out 2> err || code=$?
-  if [ "$code" != "$expected_code" ] || ! grep -qF -- "$expected_message" err; then
-    echo "expected exit code $expected_code and '$expected_message', but got $code: $(cat err)"
-    exit 1
-  fi
-}
+. "$(dirname "$0")/expect.sh"
 
 # Each family has the longest ranking that this list allows: 22 ranks, of which the last is a tie.
 seq 0 99 | sed 's/^/School /' > schools
@@ -47,8 +35,7 @@ fi
 [ "$(cat status)" = 3 ]
 
 sed '2s/,/,"/; $s/$/,"x"/' sheet > misquoted
-expect_exit 2 'begins on line 2 ' "$PROGRAM" encode-all schools misquoted
-[ ! -s out ]
+expect_failure 2 'begins on line 2 ' "$PROGRAM" encode-all schools misquoted
 
 sed 's|^2027/[0-9]*|A1|' sheet > repeated
 expect_exit 1 '100000 of 100000 families' "$PROGRAM" encode-all schools repeated

@@ -1,19 +1,7 @@
 #!/bin/sh
 # Runs the built program, $PROGRAM, in an empty folder, on inputs far larger than any real one.
 set -eu
-
-# Runs a command, and checks its exit code, its message, and that it printed nothing else.
-expect_failure() {
-  expected_code=$1
-  expected_message=$2
-  shift 2
-  code=0
-  "$@" > out 2> err || code=$?
-  if [ "$code" != "$expected_code" ] || [ -s out ] || ! grep -qF -- "$expected_message" err; then
-    echo "expected exit code $expected_code and '$expected_message', but got $code: $(cat out err)"
-    exit 1
-  fi
-}
+. "$(dirname "$0")/expect.sh"
 
 seq 100000 | sed 's/^/School /' > schools
 printf 'School 99999\nSchool 7 = School 100000 = School 1\nSchool 512\n' > ranking
