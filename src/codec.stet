@@ -1,5 +1,5 @@
-// Turns a ranking of named schools into a code, and back. The rules that users rely on are at the
-// end of this file.
+// Turns a ranking of named schools into a code, and back. The code comes first, then the terms that
+// its claims use, and last the rules that users rely on, which relate encoding to decoding.
 import unicode { name_key }
 import ./code
 import ./directory { Directory }
@@ -18,75 +18,6 @@ pub type UnknownSchool { pub name: Text }
 
 // The check characters are right, but `encode` gives this code for no ranking.
 pub type NotARanking {}
-
-// Whether `choices` are these preferences, with each name replaced by the position of a school
-// that it looks like.
-spec fn stands_for(choices: [Choice], preferences: [Preference], list: Schools) -> Bool {
-  choices.size == preferences.size and every at in 0..choices.size {
-    choices[at].school < list.names.size
-      and look_key(list.names[choices[at].school]) == look_key(preferences[at].name)
-      and choices[at].is_tied == preferences[at].is_tied
-  }
-}
-
-// Whether `preferences` are these choices, with each school spelled just as the list spells it.
-spec fn spells_out(preferences: [Preference], choices: [Choice], list: Schools) -> Bool {
-  choices.size == preferences.size and every at in 0..choices.size {
-    choices[at].school < list.names.size
-      and list.names[choices[at].school] == preferences[at].name
-      and choices[at].is_tied == preferences[at].is_tied
-  }
-}
-
-// What a code's check starts from. That's all that a reference changes, so a bound code is as long
-// as the plain one. Printed codes depend on this.
-fn fingerprint_for(list: Schools, family: Reference?) -> code.Fingerprint {
-  bound_to = family else return list.fingerprint
-  (list.fingerprint + bound_to.offset()) % code.modulus
-}
-
-spec fn is_code_of(text: [u8], choices: [Choice], list: Schools, family: Reference?) -> Bool {
-  packing.is_ranking(choices, list.names.size)
-    and code.carries(text, packing.packed(choices, list.names.size), fingerprint_for(list, family))
-}
-
-pub spec fn looks_listed(name: Str, list: Schools) -> Bool {
-  any at in 0..list.names.size { look_key(list.names[at]) == look_key(name) }
-}
-
-spec fn are_listed(preferences: [Preference], list: Schools) -> Bool {
-  every preference in preferences { looks_listed(preference.name, list) }
-}
-
-spec fn are_different(preferences: [Preference]) -> Bool {
-  every later in 0..preferences.size {
-    every earlier in 0..later {
-      name_key(preferences[earlier].name) != name_key(preferences[later].name)
-    }
-  }
-}
-
-spec fn look_different(preferences: [Preference]) -> Bool {
-  every later in 0..preferences.size {
-    every earlier in 0..later {
-      look_key(preferences[earlier].name) != look_key(preferences[later].name)
-    }
-  }
-}
-
-fn look_up(preferences: [Preference], directory: Directory) -> List<Choice> {
-  claim succeeds == are_listed(preferences, directory.list)
-  claim if succeeds { stands_for(result, preferences, directory.list) }
-  claim if fails unknown { is_first_unknown(unknown.name, preferences, directory.list) }
-
-  var choices = List<Choice>()
-  for preference in preferences {
-    school = directory.find(preference.name) else fail UnknownSchool { name: preference.name }
-    choices.push(Choice { school, is_tied: preference.is_tied })
-  }
-
-  choices
-}
 
 // The code is bound to `family`, or is plain if that's none.
 pub fn encode(preferences: [Preference], directory: Directory, family: Reference? = none) -> Text {
@@ -183,6 +114,75 @@ fn decode_as_printed(text: [u8], list: Schools, family: Reference?) -> List<Pref
   groups = code.open(text, fingerprint_for(list, family))
   choices = packing.unpack(groups, list.names.size) else fail NotARanking {}
   choices.map(choice => Preference { name: list.names[choice.school], is_tied: choice.is_tied })
+}
+
+fn look_up(preferences: [Preference], directory: Directory) -> List<Choice> {
+  claim succeeds == are_listed(preferences, directory.list)
+  claim if succeeds { stands_for(result, preferences, directory.list) }
+  claim if fails unknown { is_first_unknown(unknown.name, preferences, directory.list) }
+
+  var choices = List<Choice>()
+  for preference in preferences {
+    school = directory.find(preference.name) else fail UnknownSchool { name: preference.name }
+    choices.push(Choice { school, is_tied: preference.is_tied })
+  }
+
+  choices
+}
+
+// What a code's check starts from. That's all that a reference changes, so a bound code is as long
+// as the plain one. Printed codes depend on this.
+fn fingerprint_for(list: Schools, family: Reference?) -> code.Fingerprint {
+  bound_to = family else return list.fingerprint
+  (list.fingerprint + bound_to.offset()) % code.modulus
+}
+
+// Whether `choices` are these preferences, with each name replaced by the position of a school
+// that it looks like.
+spec fn stands_for(choices: [Choice], preferences: [Preference], list: Schools) -> Bool {
+  choices.size == preferences.size and every at in 0..choices.size {
+    choices[at].school < list.names.size
+      and look_key(list.names[choices[at].school]) == look_key(preferences[at].name)
+      and choices[at].is_tied == preferences[at].is_tied
+  }
+}
+
+// Whether `preferences` are these choices, with each school spelled just as the list spells it.
+spec fn spells_out(preferences: [Preference], choices: [Choice], list: Schools) -> Bool {
+  choices.size == preferences.size and every at in 0..choices.size {
+    choices[at].school < list.names.size
+      and list.names[choices[at].school] == preferences[at].name
+      and choices[at].is_tied == preferences[at].is_tied
+  }
+}
+
+spec fn is_code_of(text: [u8], choices: [Choice], list: Schools, family: Reference?) -> Bool {
+  packing.is_ranking(choices, list.names.size)
+    and code.carries(text, packing.packed(choices, list.names.size), fingerprint_for(list, family))
+}
+
+pub spec fn looks_listed(name: Str, list: Schools) -> Bool {
+  any at in 0..list.names.size { look_key(list.names[at]) == look_key(name) }
+}
+
+spec fn are_listed(preferences: [Preference], list: Schools) -> Bool {
+  every preference in preferences { looks_listed(preference.name, list) }
+}
+
+spec fn are_different(preferences: [Preference]) -> Bool {
+  every later in 0..preferences.size {
+    every earlier in 0..later {
+      name_key(preferences[earlier].name) != name_key(preferences[later].name)
+    }
+  }
+}
+
+spec fn look_different(preferences: [Preference]) -> Bool {
+  every later in 0..preferences.size {
+    every earlier in 0..later {
+      look_key(preferences[earlier].name) != look_key(preferences[later].name)
+    }
+  }
 }
 
 spec fn is_well_formed(preferences: [Preference], list: Schools) -> Bool {
