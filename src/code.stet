@@ -1,6 +1,6 @@
 // A code is some groups of data, and then one group of check characters. As in an IBAN, the check
 // is a remainder after dividing by a prime.
-import ./spelling { Group, group_base, is_well_formed, spells }
+import ./spelling { Group, group_base, is_well_spelled, spells }
 
 part proofs/code
 
@@ -64,7 +64,7 @@ pub spec fn data_in(text: [u8]) -> [Int] {
 }
 
 pub spec fn passes_check(text: [u8], fingerprint: Int) -> Bool {
-  is_well_formed(text)
+  is_well_spelled(text)
     and spelling.group_at(text, text.size / 5) == check_of(data_in(text), fingerprint)
 }
 

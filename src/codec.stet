@@ -53,7 +53,10 @@ pub fn encode(preferences: [Preference], directory: Directory, family: Reference
 // Takes a code in capitals or in small letters. Each name is spelled as it is in the list.
 pub fn decode(text: [u8], list: Schools, family: Reference? = none) -> List<Preference> {
   // An old code may name two schools that look alike, but never one line of the list twice.
-  claim if succeeds { is_well_formed(result, list) and are_different(result) }
+  claim if succeeds {
+    is_ranking_that_fits(result, list) and name_different_lines(result)
+  }
+
   claim if succeeds {
     every preference in result { list.names.has(preference.name) }
   }
@@ -86,12 +89,9 @@ pub fn decode(text: [u8], list: Schools, family: Reference? = none) -> List<Pref
 
 fn decode_as_printed(text: [u8], list: Schools, family: Reference?) -> List<Preference> {
   claim if succeeds { code.passes_check(text, fingerprint_for(list, family)) }
-  claim if succeeds { is_well_formed(result, list) and are_different(result) }
-  claim if succeeds {
-    every preference in result { list.names.has(preference.name) }
-  }
 
-  // A text gives a ranking only if it's that ranking's own code.
+  // A text gives a ranking only if it's that ranking's own code. What `decode` claims about the
+  // ranking's form and its names follows from this.
   claim if succeeds {
     code.open(text, fingerprint_for(list, family)) returns opened
       and packing.unpack(opened, list.names.size) is some(found)
@@ -169,7 +169,9 @@ spec fn are_listed(preferences: [Preference], list: Schools) -> Bool {
   every preference in preferences { looks_listed(preference.name, list) }
 }
 
-spec fn are_different(preferences: [Preference]) -> Bool {
+// Whether no line of a list is named twice. That's all that decoding can promise, since an old code
+// may come from a list in which two lines look alike.
+spec fn name_different_lines(preferences: [Preference]) -> Bool {
   every later in 0..preferences.size {
     every earlier in 0..later {
       name_key(preferences[earlier].name) != name_key(preferences[later].name)
@@ -177,6 +179,7 @@ spec fn are_different(preferences: [Preference]) -> Bool {
   }
 }
 
+// Whether no two of the names look alike. This stricter rule is the one for new codes.
 spec fn look_different(preferences: [Preference]) -> Bool {
   every later in 0..preferences.size {
     every earlier in 0..later {
@@ -185,7 +188,7 @@ spec fn look_different(preferences: [Preference]) -> Bool {
   }
 }
 
-spec fn is_well_formed(preferences: [Preference], list: Schools) -> Bool {
+spec fn is_ranking_that_fits(preferences: [Preference], list: Schools) -> Bool {
   preferences.size > 0
     and not preferences[0].is_tied
     and packing.fits(preferences.size, list.names.size)
@@ -193,7 +196,7 @@ spec fn is_well_formed(preferences: [Preference], list: Schools) -> Bool {
 
 // The rankings that have a code: those that name listed schools, each once, and aren't too long.
 pub spec fn is_acceptable(preferences: [Preference], list: Schools) -> Bool {
-  is_well_formed(preferences, list)
+  is_ranking_that_fits(preferences, list)
     and are_listed(preferences, list)
     and look_different(preferences)
 }
@@ -444,6 +447,6 @@ pub proof fn binding_keeps_the_form(given: [Preference], directory: Directory, f
   claim if encode(given, directory, family) returns _ { not (encode(given, directory) fails _) }
   claim if encode(given, directory, family) returns bound
       and encode(given, directory) returns plain {
-    bound.size == plain.size and spelling.is_well_formed(bound)
+    bound.size == plain.size and spelling.is_well_spelled(bound)
   }
 }

@@ -15,7 +15,7 @@ pub type Misspelling = foreign_character(position: Int) | wrong_size(group: Int)
 
 pub spec fn is_symbol(byte: u8) -> Bool { digit_of(byte) is not none }
 
-pub spec fn is_well_formed(text: [u8]) -> Bool {
+pub spec fn is_well_spelled(text: [u8]) -> Bool {
   text.size % 5 == 4 and every at in 0..text.size {
     if at % 5 == 4 { text[at] == '-' } else { is_symbol(text[at]) }
   }
@@ -33,7 +33,7 @@ pub spec fn group_at(text: [u8], index: Int) -> Int {
 }
 
 pub spec fn spells(text: [u8], groups: [Int]) -> Bool {
-  is_well_formed(text)
+  is_well_spelled(text)
     and text.size == 5 * groups.size - 1
     and every index in 0..groups.size { groups[index] == group_at(text, index) }
 }
@@ -79,7 +79,7 @@ pub fn write(groups: [Group]) -> Text {
 
 // Accepts only the exact spelling that `write` gives: no small letters, spaces or missing hyphens.
 pub fn read(text: [u8]) -> List<Group> {
-  claim succeeds == is_well_formed(text)
+  claim succeeds == is_well_spelled(text)
   claim if succeeds { spells(text, result) }
 
   for at, byte in text {
@@ -92,7 +92,7 @@ pub fn read(text: [u8]) -> List<Group> {
 }
 
 fn read_group(text: [u8], index: Size) -> Group {
-  proved require is_well_formed(text), 5 * index < text.size
+  proved require is_well_spelled(text), 5 * index < text.size
   claim result == group_at(text, index)
 
   27_000 * read_digit(text[5 * index])

@@ -33,7 +33,7 @@ pub proof fn slip_fails_check(
   if added.size > 1 {
     // No symbol starts like this character.
     prove copied[at] == added[0]
-  } else if added.size == 1 and removed == 1 and is_well_formed(copied) {
+  } else if added.size == 1 and removed == 1 and is_well_spelled(copied) {
     changed_symbol_fails_check(original, copied, at, fingerprint)
   }
 }
@@ -86,7 +86,7 @@ pub proof fn slip_passes_only_by_one_small_letter(
 }
 
 proof fn changed_symbol_fails_check(original: [u8], copied: [u8], at: Int, fingerprint: Int) {
-  require passes_check(original, fingerprint), is_well_formed(copied)
+  require passes_check(original, fingerprint), is_well_spelled(copied)
   require copied.size == original.size, 0 <= at < original.size, copied[at] != original[at]
   require every other in 0..original.size { other == at or copied[other] == original[other] }
   claim not passes_check(copied, fingerprint)
@@ -105,7 +105,7 @@ proof fn changed_symbol_fails_check(original: [u8], copied: [u8], at: Int, finge
 }
 
 proof fn changed_symbol_moves_group(original: [u8], copied: [u8], at: Int) {
-  require is_well_formed(original), is_well_formed(copied)
+  require is_well_spelled(original), is_well_spelled(copied)
   require copied.size == original.size, 0 <= at < original.size, copied[at] != original[at]
   require every other in 0..original.size { other == at or copied[other] == original[other] }
   claim are_near(spelling.group_at(original, at / 5), spelling.group_at(copied, at / 5))
