@@ -1,5 +1,5 @@
-// Encodes or decodes for one family, and puts any problem into words. The single commands and the
-// sheets both come through here, so they give the same answers.
+// Reads, encodes or decodes one family's ranking, and puts any problem with it into words. The
+// single commands and the sheets both come through here, so they give the same answers.
 import ./code
 import ./codec
 import ./directory { Directory }
@@ -11,6 +11,22 @@ import ./schools { Schools }
 import ./spelling
 
 pub data Problem { reason: Text }
+
+// Reads the ranks of a command line or of a sheet's row.
+pub fn parse(ranks: [Text]) -> List<Preference> {
+  claim succeeds == ranking.are_complete(ranks)
+  claim if succeeds { ranking.says(ranks, result) }
+
+  ranking.parse(ranks.map(rank => rank[..])) catch e { refuse(e) }
+}
+
+pub fn parse_lines(text: Str) -> List<Preference> {
+  ranking.parse_lines(text) catch e { refuse(e) }
+}
+
+fn refuse(missing: ranking.MissingName) -> never {
+  fail Problem { reason: messages.missing_name(missing) }
+}
 
 pub fn encode(directory: Directory, preferences: [Preference], family: Reference?) -> Text {
   codec.encode(preferences, directory, family) catch e {

@@ -53,15 +53,6 @@ fn identify(row: Row, counts: Map<Text, Int>, is_bound: Bool) -> Reference? {
 // A reason may quote a cell, so its control characters are escaped as on standard error.
 fn problem_cell(problem: Problem) -> Text { system.unquoted_line(problem.reason).unquoted() }
 
-fn ranking_in(row: Row) -> List<ranking.Preference> {
-  claim succeeds == ranking.are_complete(row.cells)
-  claim if succeeds { ranking.says(row.cells, result) }
-
-  ranking.parse(row.cells.map(cell => cell[..])) catch e {
-    fail Problem { reason: messages.missing_name(e) }
-  }
-}
-
 // Whether `line` has the row's own reference, and either its own code and no problem, or no code
 // because it can't have one.
 spec fn is_code_line(
@@ -75,14 +66,14 @@ spec fn is_code_line(
     and line[0] == row.reference
     and if line[1].size > 0 {
       is_identified(row, rows)
-        and ranking_in(row) returns given
+        and clerk.parse(row.cells) returns given
         and codec.encode(given, directory, family_of(row, is_bound)) returns text
         and line[1] == text
         and line[2] == ""
     } else {
       not is_identified(row, rows)
         or not ranking.are_complete(row.cells)
-        or (ranking_in(row) returns given and not codec.is_acceptable(given, directory.list))
+        or (clerk.parse(row.cells) returns given and not codec.is_acceptable(given, directory.list))
     }
 }
 
@@ -103,7 +94,7 @@ pub fn encode_all(directory: Directory, rows: [Row], is_bound: Bool) -> Report {
 fn code_line(row: Row, counts: Map<Text, Int>, directory: Directory, is_bound: Bool) -> List<Text> {
   {
     family = identify(row, counts, is_bound)
-    [row.reference, clerk.encode(directory, ranking_in(row), family), ""]
+    [row.reference, clerk.encode(directory, clerk.parse(row.cells), family), ""]
   } catch problem {
     [row.reference, "", problem_cell(problem)]
   }

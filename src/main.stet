@@ -348,10 +348,10 @@ fn read_ranking(ranks: [Text]) -> List<Preference> {
   }
 
   {
-    if ranks.is_empty() { return ranking.parse_lines(read_typed_ranks()) }
-    ranking.parse(ranks.map(rank => rank[..]))
-  } catch ranking.MissingName(e) {
-    stop(:refused, messages.missing_name(e))
+    if ranks.is_empty() { return clerk.parse_lines(read_typed_ranks()) }
+    clerk.parse(ranks)
+  } catch clerk.Problem(e) {
+    stop(:refused, e.reason)
   }
 }
 
