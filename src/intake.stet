@@ -1,4 +1,5 @@
-// Encodes or decodes for every family in a sheet.
+// Encodes or decodes for every family in a sheet. A row has a problem just when its answer fails
+// with a `Problem`, and that's where it's counted.
 import system
 import ./clerk { Problem }
 import ./codec
@@ -53,8 +54,14 @@ fn identify(row: Row, counts: Map<Text, Int>, is_bound: Bool) -> Reference? {
 // A reason may quote a cell, so its control characters are escaped as on standard error.
 fn problem_cell(problem: Problem) -> Text { system.unquoted_line(problem.reason).unquoted() }
 
-// Whether `line` has the row's own reference, and either its own code and no problem, or no code
-// because it can't have one.
+spec fn cannot_encode(row: Row, rows: [Row], directory: Directory) -> Bool {
+  not is_identified(row, rows)
+    or not ranking.are_complete(row.cells)
+    or (clerk.parse(row.cells) returns given and not codec.is_acceptable(given, directory.list))
+}
+
+// Whether `line` has the row's own reference, and either no code because it can't have one, or its
+// own code and no problem.
 spec fn is_code_line(
   line: [Text],
   row: Row,
@@ -64,16 +71,14 @@ spec fn is_code_line(
 ) -> Bool {
   line.size == 3
     and line[0] == row.reference
-    and if line[1].size > 0 {
-      is_identified(row, rows)
-        and clerk.parse(row.cells) returns given
+    and if cannot_encode(row, rows, directory) {
+      line[1] == ""
+    } else {
+      clerk.parse(row.cells) returns given
         and codec.encode(given, directory, family_of(row, is_bound)) returns text
+        and text.size > 0
         and line[1] == text
         and line[2] == ""
-    } else {
-      not is_identified(row, rows)
-        or not ranking.are_complete(row.cells)
-        or (clerk.parse(row.cells) returns given and not codec.is_acceptable(given, directory.list))
     }
 }
 
@@ -83,25 +88,38 @@ pub fn encode_all(directory: Directory, rows: [Row], is_bound: Bool) -> Report {
     is_code_line(result.lines[at], rows[at], rows, directory, is_bound)
   }
 
-  claim result.problem_count == result.lines.count(line => line.get(1) == "")
+  claim result.problem_count == rows.count(row => cannot_encode(row, rows, directory))
 
   counts = count_keys(rows)
-  lines = rows.map(row => code_line(row, counts, directory, is_bound))
-  problem_count = lines.count(line => line.get(1) == "")
+  var lines = List<List<Text>>(), problem_count = 0
+  for at, row in rows {
+    invariant problem_count == rows[..at].count(done => cannot_encode(done, rows, directory))
+    invariant lines.size == at and every done in 0..at {
+      is_code_line(lines[done], rows[done], rows, directory, is_bound)
+    }
+
+    lines.push(code_line(row, counts, directory, is_bound) catch problem {
+      problem_count += 1
+      [row.reference, "", problem_cell(problem)]
+    })
+  }
+
   Report { heading: ["reference", "code", "problem"], lines, problem_count }
 }
 
 fn code_line(row: Row, counts: Map<Text, Int>, directory: Directory, is_bound: Bool) -> List<Text> {
-  {
-    family = identify(row, counts, is_bound)
-    [row.reference, clerk.encode(directory, clerk.parse(row.cells), family), ""]
-  } catch problem {
-    [row.reference, "", problem_cell(problem)]
-  }
+  family = identify(row, counts, is_bound)
+  [row.reference, clerk.encode(directory, clerk.parse(row.cells), family), ""]
 }
 
-// Whether `line` has the row's own reference, and either no problem and the ranks of its own code,
-// or no ranks because it can't have any.
+spec fn cannot_decode(row: Row, rows: [Row], list: Schools, is_bound: Bool) -> Bool {
+  not is_identified(row, rows)
+    or row.cells.size != 1
+    or codec.decode(row.cells[0], list, family_of(row, is_bound)) fails _
+}
+
+// Whether `line` has the row's own reference, and either no ranks because it can't have any, or no
+// problem and the ranks of its own code.
 spec fn is_ranking_line(
   line: [Text],
   row: Row,
@@ -111,16 +129,13 @@ spec fn is_ranking_line(
 ) -> Bool {
   line.size >= 2
     and line[0] == row.reference
-    and if line.size > 2 {
-      is_identified(row, rows)
-        and row.cells.size == 1
-        and codec.decode(row.cells[0], list, family_of(row, is_bound)) returns back
+    and if cannot_decode(row, rows, list, is_bound) {
+      line.size == 2
+    } else {
+      codec.decode(row.cells[0], list, family_of(row, is_bound)) returns back
+        and back.size > 0
         and line[1] == ""
         and line[2..] == ranking.printed_ranks(back)
-    } else {
-      not is_identified(row, rows)
-        or row.cells.size != 1
-        or codec.decode(row.cells[0], list, family_of(row, is_bound)) fails _
     }
 }
 
@@ -130,24 +145,32 @@ pub fn decode_all(list: Schools, rows: [Row], is_bound: Bool) -> Report {
     is_ranking_line(result.lines[at], rows[at], rows, list, is_bound)
   }
 
-  claim result.problem_count == result.lines.count(line => line.size == 2)
+  claim result.problem_count == rows.count(row => cannot_decode(row, rows, list, is_bound))
 
   // Every rank has a column.
   claim every line in result.lines { line.size <= result.heading.size }
 
   counts = count_keys(rows)
-  lines = rows.map(row => ranking_line(row, counts, list, is_bound))
+  var lines = List<List<Text>>(), problem_count = 0
+  for at, row in rows {
+    invariant problem_count == rows[..at].count(done => cannot_decode(done, rows, list, is_bound))
+    invariant lines.size == at and every done in 0..at {
+      is_ranking_line(lines[done], rows[done], rows, list, is_bound)
+    }
+
+    lines.push(ranking_line(row, counts, list, is_bound) catch problem {
+      problem_count += 1
+      [row.reference, problem_cell(problem)]
+    })
+  }
+
   rank_count = lines.map(line => line.size - 2).max() else 0
   heading = ["reference", "problem"] + List.filled_by(rank_count, at => "rank {at + 1}")
-  Report { heading, problem_count: lines.count(line => line.size == 2), lines }
+  Report { heading, lines, problem_count }
 }
 
 fn ranking_line(row: Row, counts: Map<Text, Int>, list: Schools, is_bound: Bool) -> List<Text> {
-  {
-    family = identify(row, counts, is_bound)
-    [text] = row.cells else fail Problem { reason: messages.not_one_code }
-    [row.reference, ""] + ranking.format_ranks(clerk.decode(list, text, family))
-  } catch problem {
-    [row.reference, problem_cell(problem)]
-  }
+  family = identify(row, counts, is_bound)
+  [text] = row.cells else fail Problem { reason: messages.not_one_code }
+  [row.reference, ""] + ranking.format_ranks(clerk.decode(list, text, family))
 }
