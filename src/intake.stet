@@ -10,8 +10,8 @@ import ./reference { Reference }
 import ./schools { Schools }
 import ./sheet { Row }
 
-// `lines` has the cells to print for each family.
-pub data Report { heading: List<Text>, lines: List<List<Text>>, problem_count: Size }
+// `rows` has the cells to print for each family.
+pub data Report { heading: List<Text>, rows: List<List<Text>>, problem_count: Size }
 
 spec fn has_key(row: Row, key: Text) -> Bool {
   Reference.parse(row.reference) is some(own) and own.key == key
@@ -60,54 +60,54 @@ spec fn cannot_encode(row: Row, rows: [Row], directory: Directory) -> Bool {
     or (clerk.parse(row.cells) returns given and not codec.is_acceptable(given, directory.list))
 }
 
-// Whether `line` has the row's own reference, and either no code because it can't have one, or its
-// own code and no problem.
-spec fn is_code_line(
-  line: [Text],
+// Whether the printed `cells` have the row's own reference, and either no code because it can't
+// have one, or its own code and no problem.
+spec fn is_code_row(
+  cells: [Text],
   row: Row,
   rows: [Row],
   directory: Directory,
   is_bound: Bool,
 ) -> Bool {
-  line.size == 3
-    and line[0] == row.reference
+  cells.size == 3
+    and cells[0] == row.reference
     and if cannot_encode(row, rows, directory) {
-      line[1] == ""
+      cells[1] == ""
     } else {
       clerk.parse(row.cells) returns given
         and codec.encode(given, directory, family_of(row, is_bound)) returns text
         and text.size > 0
-        and line[1] == text
-        and line[2] == ""
+        and cells[1] == text
+        and cells[2] == ""
     }
 }
 
 pub fn encode_all(directory: Directory, rows: [Row], is_bound: Bool) -> Report {
-  claim result.lines.size == rows.size
+  claim result.rows.size == rows.size
   claim every at in 0..rows.size {
-    is_code_line(result.lines[at], rows[at], rows, directory, is_bound)
+    is_code_row(result.rows[at], rows[at], rows, directory, is_bound)
   }
 
   claim result.problem_count == rows.count(row => cannot_encode(row, rows, directory))
 
   counts = count_keys(rows)
-  var lines = List<List<Text>>(), problem_count = 0
+  var printed = List<List<Text>>(), problem_count = 0
   for at, row in rows {
     invariant problem_count == rows[..at].count(done => cannot_encode(done, rows, directory))
-    invariant lines.size == at and every done in 0..at {
-      is_code_line(lines[done], rows[done], rows, directory, is_bound)
+    invariant printed.size == at and every done in 0..at {
+      is_code_row(printed[done], rows[done], rows, directory, is_bound)
     }
 
-    lines.push(code_line(row, counts, directory, is_bound) catch problem {
+    printed.push(code_row(row, counts, directory, is_bound) catch problem {
       problem_count += 1
       [row.reference, "", problem_cell(problem)]
     })
   }
 
-  Report { heading: ["reference", "code", "problem"], lines, problem_count }
+  Report { heading: ["reference", "code", "problem"], rows: printed, problem_count }
 }
 
-fn code_line(row: Row, counts: Map<Text, Int>, directory: Directory, is_bound: Bool) -> List<Text> {
+fn code_row(row: Row, counts: Map<Text, Int>, directory: Directory, is_bound: Bool) -> List<Text> {
   family = identify(row, counts, is_bound)
   [row.reference, clerk.encode(directory, clerk.parse(row.cells), family), ""]
 }
@@ -118,58 +118,58 @@ spec fn cannot_decode(row: Row, rows: [Row], list: Schools, is_bound: Bool) -> B
     or codec.decode(row.cells[0], list, family_of(row, is_bound)) fails _
 }
 
-// Whether `line` has the row's own reference, and either no ranks because it can't have any, or no
-// problem and the ranks of its own code.
-spec fn is_ranking_line(
-  line: [Text],
+// Whether the printed `cells` have the row's own reference, and either no ranks because it can't
+// have any, or no problem and the ranks of its own code.
+spec fn is_ranking_row(
+  cells: [Text],
   row: Row,
   rows: [Row],
   list: Schools,
   is_bound: Bool,
 ) -> Bool {
-  line.size >= 2
-    and line[0] == row.reference
+  cells.size >= 2
+    and cells[0] == row.reference
     and if cannot_decode(row, rows, list, is_bound) {
-      line.size == 2
+      cells.size == 2
     } else {
       codec.decode(row.cells[0], list, family_of(row, is_bound)) returns back
         and back.size > 0
-        and line[1] == ""
-        and line[2..] == ranking.printed_ranks(back)
+        and cells[1] == ""
+        and cells[2..] == ranking.printed_ranks(back)
     }
 }
 
 pub fn decode_all(list: Schools, rows: [Row], is_bound: Bool) -> Report {
-  claim result.lines.size == rows.size
+  claim result.rows.size == rows.size
   claim every at in 0..rows.size {
-    is_ranking_line(result.lines[at], rows[at], rows, list, is_bound)
+    is_ranking_row(result.rows[at], rows[at], rows, list, is_bound)
   }
 
   claim result.problem_count == rows.count(row => cannot_decode(row, rows, list, is_bound))
 
   // Every rank has a column.
-  claim every line in result.lines { line.size <= result.heading.size }
+  claim every cells in result.rows { cells.size <= result.heading.size }
 
   counts = count_keys(rows)
-  var lines = List<List<Text>>(), problem_count = 0
+  var printed = List<List<Text>>(), problem_count = 0
   for at, row in rows {
     invariant problem_count == rows[..at].count(done => cannot_decode(done, rows, list, is_bound))
-    invariant lines.size == at and every done in 0..at {
-      is_ranking_line(lines[done], rows[done], rows, list, is_bound)
+    invariant printed.size == at and every done in 0..at {
+      is_ranking_row(printed[done], rows[done], rows, list, is_bound)
     }
 
-    lines.push(ranking_line(row, counts, list, is_bound) catch problem {
+    printed.push(ranking_row(row, counts, list, is_bound) catch problem {
       problem_count += 1
       [row.reference, problem_cell(problem)]
     })
   }
 
-  rank_count = lines.map(line => line.size - 2).max() else 0
+  rank_count = printed.map(cells => cells.size - 2).max() else 0
   heading = ["reference", "problem"] + List.filled_by(rank_count, at => "rank {at + 1}")
-  Report { heading, lines, problem_count }
+  Report { heading, rows: printed, problem_count }
 }
 
-fn ranking_line(row: Row, counts: Map<Text, Int>, list: Schools, is_bound: Bool) -> List<Text> {
+fn ranking_row(row: Row, counts: Map<Text, Int>, list: Schools, is_bound: Bool) -> List<Text> {
   family = identify(row, counts, is_bound)
   [text] = row.cells else fail Problem { reason: messages.not_one_code }
   [row.reference, ""] + ranking.format_ranks(clerk.decode(list, text, family))

@@ -207,7 +207,7 @@ fn encode_all(file: cli.File, sheet_file: cli.File, binding: SheetBinding) {
         report = intake.encode_all(directory, rows, binding.bound)
         named.path() == file.path()
           and named_sheet.path() == sheet_file.path()
-          and io.printed() == sheet.format(report.heading, report.lines)
+          and io.printed() == sheet.format(report.heading, report.rows)
           and succeeds == (report.problem_count == 0)
       }
     }
@@ -235,7 +235,7 @@ fn decode_all(file: cli.File, sheet_file: cli.File, binding: SheetBinding) {
         report = intake.decode_all(list, rows, binding.bound)
         named.path() == file.path()
           and named_sheet.path() == sheet_file.path()
-          and io.printed() == sheet.format(report.heading, report.lines)
+          and io.printed() == sheet.format(report.heading, report.rows)
           and succeeds == (report.problem_count == 0)
       }
     }
@@ -378,8 +378,8 @@ fn print(output: Str) {
 }
 
 fn print_report(report: Report) {
-  print(sheet.format(report.heading, report.lines))
+  print(sheet.format(report.heading, report.rows))
   if report.problem_count > 0 {
-    stop(:row_problems, "{report.problem_count} of {report.lines.size} families")
+    stop(:row_problems, "{report.problem_count} of {report.rows.size} families")
   }
 }

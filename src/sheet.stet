@@ -1,4 +1,5 @@
-// Reads and writes a sheet, which is a CSV file with a heading and then a row for each family.
+// Reads and writes a sheet, which is a CSV file with a heading and then a row for each family. A
+// "line" is always a line of the file, and a row may take several.
 import csv
 import system
 import unicode
@@ -37,44 +38,46 @@ spec fn are_rows_of(rows: [Row], records: [List<Text>]) -> Bool {
   rows.size + 1 == filled.size and every at in 0..rows.size { is_row_of(rows[at], filled[at + 1]) }
 }
 
-// A family's row begins after a line break, and its choices come after a comma.
-spec fn could_hold_choices(cell: [u8]) -> Bool {
+// Two stray quotes make valid CSV, with one cell in place of the rows between them. A comma after a
+// line break gives that cell away, since a row begins after a line break and has a comma before its
+// choices.
+spec fn comma_follows_line_break(cell: [u8]) -> Bool {
   any comma in 0..cell.size {
     cell[comma] == ',' and any at in 0..comma { cell[at] is '\n' | '\r' }
   }
 }
 
-spec fn hide_no_choices(records: [List<Text>]) -> Bool {
-  every cells in records {
-    every cell in cells { not could_hold_choices(cell) }
+spec fn any_comma_follows_line_break(records: [List<Text>]) -> Bool {
+  any cells in records {
+    any cell in cells { comma_follows_line_break(cell) }
   }
 }
 
 pub fn parse(text: Str) -> List<Row> {
   claim if succeeds { csv.rows(text, ',') returns all and are_rows_of(result, all) }
 
-  // No family's choices are hidden in another row's cell, or in the heading's.
-  claim if succeeds and csv.rows(text, ',') returns all { hide_no_choices(all) }
+  // No cell has a comma after a line break, even in the heading.
+  claim if succeeds and csv.rows(text, ',') returns all { not any_comma_follows_line_break(all) }
   claim if fails problem and problem is :comma_after_line_break(_) {
-    csv.rows(text, ',') returns all and not hide_no_choices(all)
+    csv.rows(text, ',') returns all and any_comma_follows_line_break(all)
   }
 
   // Only one row's blank cells are held at a time, since padding can far outweigh the families.
-  var reader = csv.reader(text, ','), rows = List<Row>(), joined_line: Int? = none
+  var reader = csv.reader(text, ','), rows = List<Row>(), comma_line: Int? = none
   spec var records = List<List<Text>>()
   while (reader.next() catch e { fail explain(e, text) }) {
     invariant has_read(reader, records, text)
     invariant are_filled_rows(rows, records)
-    invariant (joined_line is none) == hide_no_choices(records)
+    invariant (comma_line is not none) == any_comma_follows_line_break(records)
 
     spec records = records + [reader.row]
     if not has_content(reader.row) { continue }
-    joined_line = joined_line else line_of_joined_cell(reader.row, reader.line)
+    comma_line = comma_line else find_comma_after_line_break(reader.row, reader.line)
     rows.push(row_of(reader.row))
   }
 
   // A fault in the CSV comes first, even if it's further on.
-  if joined_line is some(line) { fail SheetError.comma_after_line_break(line) }
+  if comma_line is some(line) { fail SheetError.comma_after_line_break(line) }
   if rows.is_empty() { fail SheetError.no_heading }
   heading = rows.remove(0)
   if not heading.reference.equals_no_case_ascii("reference") { fail SheetError.no_heading }
@@ -89,17 +92,16 @@ fn row_of(cells: [Text]) -> Row {
   Row { reference: cells[0], cells: copy cells[1..last + 1] }
 }
 
-// Returns where the row's first cell begins that has a comma after a line break. Two stray quotes
-// make valid CSV, with one such cell in place of the rows between them.
-fn line_of_joined_cell(cells: [Text], first_line: Size) -> Int? {
-  claim (result is not none) == any cell in cells { could_hold_choices(cell) }
+// Returns the line where the row's first cell begins that has a comma after a line break.
+fn find_comma_after_line_break(cells: [Text], first_line: Size) -> Int? {
+  claim (result is not none) == any cell in cells { comma_follows_line_break(cell) }
 
   at = try cells.find_where(cell => has_comma_after_line_break(cell))
   first_line + cells[..at].join("").count("\n")
 }
 
 fn has_comma_after_line_break(cell: [u8]) -> Bool {
-  claim result == could_hold_choices(cell)
+  claim result == comma_follows_line_break(cell)
 
   cell.find_in(line_breaks) is some(at) and cell[at..].has(',')
 }
@@ -111,7 +113,7 @@ fn explain(problem: csv.ParseError, text: Str) -> SheetError {
     :unclosed_quote => :unclosed_quote(problem.line)
     :bare_cr => :lone_carriage_return(problem.line)
     :wrong_cell_count | :duplicate_column | :too_many_cells | :row_too_long | :invalid_utf8 =>
-      panic("csv.rows takes rows of any size, and its text is UTF-8")
+      panic("`parse` gives its reader UTF-8 text, no column names and no limits")
   }
 }
 
@@ -132,16 +134,16 @@ fn line_of_overrun_cell(text: Str) -> Int {
   panic("the CSV reader found such a cell")
 }
 
-// Pads each line to the heading's width.
-pub fn format(heading: [Text], lines: [List<Text>]) -> Text {
-  var text = format_line(heading, heading.size)
-  for cells in lines { text.add(format_line(cells, heading.size)) }
+// Pads each row to the heading's width.
+pub fn format(heading: [Text], rows: [List<Text>]) -> Text {
+  var text = format_row(heading, heading.size)
+  for cells in rows { text.add(format_row(cells, heading.size)) }
 
   text
 }
 
-fn format_line(cells: [Text], width: Size) -> Text {
-  padding = Size.of(width - cells.size) else panic("no line is wider than its heading")
+fn format_row(cells: [Text], width: Size) -> Text {
+  padding = Size.of(width - cells.size) else panic("no row is wider than its heading")
   cells.map(cell => format_cell(cell)).join(",") + ",".repeat(padding) + "\n"
 }
 

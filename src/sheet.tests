@@ -59,7 +59,7 @@ test "a bad quote is blamed on the line where its cell begins, whatever comes be
   expect parse("{before}{quoted[..quoted.size - 1]}\n") fails SheetError.unclosed_quote(line)
 }
 
-fn is_joined(pieces: [Piece]) -> Bool {
+fn draws_comma_after_line_break(pieces: [Piece]) -> Bool {
   first = pieces.find_where(piece => piece is :line_feed | :line_end | :carriage_return)
   first is some(at) and pieces[at..].has(:comma)
 }
@@ -80,7 +80,7 @@ test "the first cell with a comma after a line break is blamed, after a bad quot
   var first_line: Int? = none
   for (separator, cell) in cells {
     text.add(separator.text)
-    if is_joined(cell) { first_line = first_line else (text.count("\n") + 1) }
+    if draws_comma_after_line_break(cell) { first_line = first_line else (text.count("\n") + 1) }
     text.add(in_quotes(cell))
   }
 
@@ -133,7 +133,7 @@ test "wherever quotes stray among the choices, a sheet is refused or has every f
   expect rows.map(read => read.reference) == references
 }
 
-test "a line is padded, and a cell is quoted only for a comma, a quote or a line break" {
+test "a row is padded, and a cell is quoted only for a comma, a quote or a line break" {
   expect format(["a", "b", "c"], [["\u{feff}x"], [" ", "=1"], ["x,y", "\"", "\r"], ["\n"]])
     == "a,b,c\n\u{feff}x,,\n ,=1,\n\"x,y\",\"\"\"\",\"\r\"\n\"\n\",,\n"
 }
@@ -142,10 +142,12 @@ test "what's written reads back, unless a cell has a comma after a line break" (
   drawn: List<(List<Piece>, List<Piece>)>,
 ) {
   rows = drawn.map(((first, second)) => row(text_of(first), [text_of(second), "x"]))
-  lines = rows.map(written => [written.reference] + written.cells)
-  text = format(["reference", "1", "2", "3"], lines)
-  expect csv.rows(text, ',')[1..] == lines.map(cells => cells + [""])
-  if drawn.any(((first, second)) => is_joined(first) or is_joined(second)) {
+  printed = rows.map(written => [written.reference] + written.cells)
+  text = format(["reference", "1", "2", "3"], printed)
+  expect csv.rows(text, ',')[1..] == printed.map(cells => cells + [""])
+  if drawn.any(
+    ((first, second)) => draws_comma_after_line_break(first) or draws_comma_after_line_break(second)
+  ) {
     expect parse(text) fails SheetError.comma_after_line_break(_)
   } else {
     expect parse(text) == rows

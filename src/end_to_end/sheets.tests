@@ -281,17 +281,17 @@ test "every family in a sheet gets what the single commands give it" (
         "{single.stderr.trim_prefix("choices: ranking refused: ").trim()}"
       }
 
-      line = rankings[at + 1]
-      expect line[0] == written and line.size == rankings[0].size
+      row = rankings[at + 1]
+      expect row[0] == written and row.size == rankings[0].size
       if problem == "" {
         code = "{single.stdout.trim()}"
-        expect codes[at + 1] == [written, code, ""] and line[1] == ""
-        expect line[2..].join("\n").trim()
+        expect codes[at + 1] == [written, code, ""] and row[1] == ""
+        expect row[2..].join("\n").trim()
           == run_command("decode list {option} {code}").stdout.trim()
       } else {
         problem_count += 1
         expect codes[at + 1] == [written, "", problem]
-        expect line[1] != "" and line[2..].all(rank => rank == "")
+        expect row[1] != "" and row[2..].all(rank => rank == "")
       }
     }
 
