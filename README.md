@@ -118,9 +118,9 @@ they have the same names, in any order or letter case. The next section says wha
   when there's no name, a name is there twice, or one has an `=`, a control character or a mark that
   turns text around. It points to the first line at fault (src/schools.stet).
 - **A list for `encode`** is also refused exactly when two lines look alike, or one that isn't blank
-  has nothing visible. These are reported after the problems above (src/directory.stet).
+  has nothing visible. These are reported after the problems above (src/encodable.stet).
 - **Finding a school.** A name finds the school that it looks like, and never another. One that looks
-  like none, or has nothing visible, is unknown (src/directory.stet).
+  like none, or has nothing visible, is unknown (src/encodable.stet).
 - **The round trip.** A code that `encode` made is never rejected with the same list and the same
   reference, or none if it's plain. `decode` prints the same schools, in the same order and with the
   same ties, spelled as its own list spells them (src/codec.stet, as are the next eight).

@@ -2,7 +2,7 @@
 // single commands and the sheets both come through here, so they give the same answers.
 import ./code
 import ./codec
-import ./directory { Directory }
+import ./encodable { EncodableSchools }
 import ./messages
 import ./packing
 import ./ranking { Preference }
@@ -28,11 +28,11 @@ fn refuse(missing: ranking.MissingName) -> never {
   fail Problem { reason: messages.missing_name(missing) }
 }
 
-pub fn encode(directory: Directory, preferences: [Preference], family: Reference?) -> Text {
-  codec.encode(preferences, directory, family) catch e {
+pub fn encode(encodable: EncodableSchools, preferences: [Preference], family: Reference?) -> Text {
+  codec.encode(preferences, encodable, family) catch e {
     reason = match e {
       codec.UnknownSchool(unknown) => messages.unknown_school(unknown)
-      packing.Refusal(refusal) => messages.refusal(refusal, directory.list)
+      packing.Refusal(refusal) => messages.refusal(refusal, encodable.list)
     }
 
     fail Problem { reason }

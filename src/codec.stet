@@ -2,7 +2,7 @@
 // its claims use, and last the rules that users rely on, which relate encoding to decoding.
 import unicode { name_key }
 import ./code
-import ./directory { Directory }
+import ./encodable { EncodableSchools }
 import ./looks { look_key }
 import ./packing { Choice }
 import ./ranking { Preference }
@@ -20,17 +20,21 @@ pub type UnknownSchool { pub name: Text }
 pub type NotARanking {}
 
 // The code is bound to `family`, or is plain if that's none.
-pub fn encode(preferences: [Preference], directory: Directory, family: Reference? = none) -> Text {
+pub fn encode(
+  preferences: [Preference],
+  encodable: EncodableSchools,
+  family: Reference? = none,
+) -> Text {
   claim if succeeds {
     result.size <= max_code_size and not spelling.has_small_letter(result)
   }
 
   claim if succeeds {
-    look_up(preferences, directory) returns choices
-      and is_code_of(result, choices, directory.list, family)
+    look_up(preferences, encodable) returns choices
+      and is_code_of(result, choices, encodable.list, family)
   }
 
-  claim succeeds == is_acceptable(preferences, directory.list)
+  claim succeeds == is_acceptable(preferences, encodable.list)
 
   // No family chooses one school twice, however it's spelled.
   claim if succeeds { look_different(preferences) }
@@ -38,16 +42,16 @@ pub fn encode(preferences: [Preference], directory: Directory, family: Reference
   // The reason is true, and an unknown school comes before a repeat, and a repeat before the
   // length.
   claim if fails UnknownSchool(unknown) {
-    is_first_unknown(unknown.name, preferences, directory.list)
+    is_first_unknown(unknown.name, preferences, encodable.list)
   }
 
   claim if fails packing.Refusal(reason) {
-    are_listed(preferences, directory.list) and is_true_of(reason, preferences, directory.list)
+    are_listed(preferences, encodable.list) and is_true_of(reason, preferences, encodable.list)
   }
 
-  choices = look_up(preferences, directory)
-  groups = packing.pack(choices, directory.list.names.size)
-  code.seal(groups, fingerprint_for(directory.list, family))
+  choices = look_up(preferences, encodable)
+  groups = packing.pack(choices, encodable.list.names.size)
+  code.seal(groups, fingerprint_for(encodable.list, family))
 }
 
 // Takes a code in capitals or in small letters. Each name is spelled as it is in the list.
@@ -116,14 +120,14 @@ fn decode_as_printed(text: [u8], list: Schools, family: Reference?) -> List<Pref
   choices.map(choice => Preference { name: list.names[choice.school], is_tied: choice.is_tied })
 }
 
-fn look_up(preferences: [Preference], directory: Directory) -> List<Choice> {
-  claim succeeds == are_listed(preferences, directory.list)
-  claim if succeeds { stands_for(result, preferences, directory.list) }
-  claim if fails unknown { is_first_unknown(unknown.name, preferences, directory.list) }
+fn look_up(preferences: [Preference], encodable: EncodableSchools) -> List<Choice> {
+  claim succeeds == are_listed(preferences, encodable.list)
+  claim if succeeds { stands_for(result, preferences, encodable.list) }
+  claim if fails unknown { is_first_unknown(unknown.name, preferences, encodable.list) }
 
   var choices = List<Choice>()
   for preference in preferences {
-    school = directory.find(preference.name) else fail UnknownSchool { name: preference.name }
+    school = encodable.find(preference.name) else fail UnknownSchool { name: preference.name }
     choices.push(Choice { school, is_tied: preference.is_tied })
   }
 
@@ -248,49 +252,49 @@ spec fn is_same_ranking(back: [Preference], given: [Preference], list: Schools) 
 // the same list and gives the same reference, or none for a plain code.
 pub proof fn ranking_comes_back(
   given: [Preference],
-  directory: Directory,
+  encodable: EncodableSchools,
   other: Schools,
   family: Reference?,
 ) {
-  require schools.are_same(directory.list, other)
-  claim if encode(given, directory, family) returns text {
+  require schools.are_same(encodable.list, other)
+  claim if encode(given, encodable, family) returns text {
     not (decode(text, other, family) fails _)
   }
 
-  claim if encode(given, directory, family) returns text
+  claim if encode(given, encodable, family) returns text
       and decode(text, other, family) returns back {
-    is_same_ranking(back, given, directory.list)
+    is_same_ranking(back, given, encodable.list)
   }
 
-  schools.same_lists_agree(directory.list, other)
-  if encode(given, directory, family) returns text
-      and look_up(given, directory) returns choices
+  schools.same_lists_agree(encodable.list, other)
+  if encode(given, encodable, family) returns text
+      and look_up(given, encodable) returns choices
       and decode(text, other, family) returns back {
-    same_choices(choices, back, given, directory.list, other)
+    same_choices(choices, back, given, encodable.list, other)
   }
 }
 
 // The same, from the text that one office types to the text that the other prints.
 pub proof fn typed_ranking_comes_back(
   typed: Str,
-  directory: Directory,
+  encodable: EncodableSchools,
   other: Schools,
   family: Reference?,
 ) {
-  require schools.are_same(directory.list, other)
+  require schools.are_same(encodable.list, other)
   claim if ranking.parse_lines(typed) returns given
-      and encode(given, directory, family) returns text
+      and encode(given, encodable, family) returns text
       and decode(text, other, family) returns back
       and ranking.format(back) returns printed {
     ranking.says(ranking.ranks_in(typed), given)
       and ranking.says(ranking.ranks_in(printed), back)
-      and is_same_ranking(back, given, directory.list)
+      and is_same_ranking(back, given, encodable.list)
   }
 
   if ranking.parse_lines(typed) returns given
-      and encode(given, directory, family) returns text
+      and encode(given, encodable, family) returns text
       and decode(text, other, family) returns back {
-    ranking_comes_back(given, directory, other, family)
+    ranking_comes_back(given, encodable, other, family)
 
     // Decoded names come from the list, where none can have an = or a line break.
     prove ranking.is_printable(back)
@@ -301,7 +305,7 @@ pub proof fn typed_ranking_comes_back(
 // A code with one character changed, dropped or added is rejected, at any such office.
 pub proof fn slip_is_rejected(
   given: [Preference],
-  directory: Directory,
+  encodable: EncodableSchools,
   other: Schools,
   family: Reference?,
   copied: [u8],
@@ -309,20 +313,20 @@ pub proof fn slip_is_rejected(
   removed: Int,
   added: [u8],
 ) {
-  require schools.are_same(directory.list, other)
-  claim if encode(given, directory, family) returns text
+  require schools.are_same(encodable.list, other)
+  claim if encode(given, encodable, family) returns text
       and code.is_slip(text, copied, at, removed, added) {
     not (decode(copied, other, family) returns _)
   }
 
-  schools.same_lists_agree(directory.list, other)
-  if encode(given, directory, family) returns text
-      and look_up(given, directory) returns choices
+  schools.same_lists_agree(encodable.list, other)
+  if encode(given, encodable, family) returns text
+      and look_up(given, encodable) returns choices
       and code.is_slip(text, copied, at, removed, added) {
     code.sealed_code_opens(
       text,
-      packing.packed(choices, directory.list.names.size),
-      fingerprint_for(directory.list, family),
+      packing.packed(choices, encodable.list.names.size),
+      fingerprint_for(encodable.list, family),
     )
     code.slip_passes_only_by_one_small_letter(
       text,
@@ -330,7 +334,7 @@ pub proof fn slip_is_rejected(
       at,
       removed,
       added,
-      fingerprint_for(directory.list, family),
+      fingerprint_for(encodable.list, family),
     )
   }
 }
@@ -373,7 +377,7 @@ pub proof fn other_codes_read_as_printed(text: [u8], list: Schools, family: Refe
 // one that gives the printed code itself.
 pub proof fn slip_in_small_letters_is_rejected(
   given: [Preference],
-  directory: Directory,
+  encodable: EncodableSchools,
   other: Schools,
   family: Reference?,
   small: [u8],
@@ -382,26 +386,30 @@ pub proof fn slip_in_small_letters_is_rejected(
   removed: Int,
   added: [u8],
 ) {
-  require schools.are_same(directory.list, other), code.is_slip(small, copied, at, removed, added)
-  claim if encode(given, directory, family) returns text
+  require schools.are_same(encodable.list, other), code.is_slip(small, copied, at, removed, added)
+  claim if encode(given, encodable, family) returns text
       and spelling.is_small_copy(small, text)
       and copied != text.bytes {
     decode(copied, other, family) fails _
   }
 
-  schools.same_lists_agree(directory.list, other)
-  if encode(given, directory, family) returns text
-      and look_up(given, directory) returns choices
+  schools.same_lists_agree(encodable.list, other)
+  if encode(given, encodable, family) returns text
+      and look_up(given, encodable) returns choices
       and spelling.is_small_copy(small, text) {
-    spec fingerprint = fingerprint_for(directory.list, family)
-    code.sealed_code_opens(text, packing.packed(choices, directory.list.names.size), fingerprint)
+    spec fingerprint = fingerprint_for(encodable.list, family)
+    code.sealed_code_opens(text, packing.packed(choices, encodable.list.names.size), fingerprint)
     code.slip_passes_only_by_case(text, small, copied, at, removed, added, fingerprint)
   }
 }
 
 // From a list that's fit for new codes, decoding gives only what encoding would take.
-pub proof fn decoded_ranking_is_acceptable(text: [u8], directory: Directory, family: Reference?) {
-  claim if decode(text, directory.list, family) returns back { is_acceptable(back, directory.list) }
+pub proof fn decoded_ranking_is_acceptable(
+  text: [u8],
+  encodable: EncodableSchools,
+  family: Reference?,
+) {
+  claim if decode(text, encodable.list, family) returns back { is_acceptable(back, encodable.list) }
 }
 
 // Whether just one of these is a reference, or they're two that are one slip apart.
@@ -416,37 +424,41 @@ pub spec fn are_mixed_up(family: Reference?, typed: Reference?, slip: reference.
 // A bound code is rejected with no reference or a miscopied one, and a plain code with any.
 pub proof fn mixed_up_reference_is_rejected(
   given: [Preference],
-  directory: Directory,
+  encodable: EncodableSchools,
   other: Schools,
   family: Reference?,
   typed: Reference?,
   slip: reference.Slip,
 ) {
-  require schools.are_same(directory.list, other), are_mixed_up(family, typed, slip)
-  claim if encode(given, directory, family) returns text { decode(text, other, typed) fails _ }
+  require schools.are_same(encodable.list, other), are_mixed_up(family, typed, slip)
+  claim if encode(given, encodable, family) returns text { decode(text, other, typed) fails _ }
 
-  schools.same_lists_agree(directory.list, other)
+  schools.same_lists_agree(encodable.list, other)
   if family is some(own) and typed is some(copied) {
     reference.slip_changes_offset(own.key, copied.key, slip)
   }
 
-  if encode(given, directory, family) returns text and look_up(given, directory) returns choices {
-    spec groups = packing.packed(choices, directory.list.names.size)
-    code.sealed_code_opens(text, groups, fingerprint_for(directory.list, family))
+  if encode(given, encodable, family) returns text and look_up(given, encodable) returns choices {
+    spec groups = packing.packed(choices, encodable.list.names.size)
+    code.sealed_code_opens(text, groups, fingerprint_for(encodable.list, family))
     code.fingerprint_changes_check(
       groups,
-      fingerprint_for(directory.list, family),
+      fingerprint_for(encodable.list, family),
       fingerprint_for(other, typed),
     )
   }
 }
 
 // A bound code holds whatever the plain one does, in the same form and length.
-pub proof fn binding_keeps_the_form(given: [Preference], directory: Directory, family: Reference) {
-  claim if encode(given, directory) returns _ { not (encode(given, directory, family) fails _) }
-  claim if encode(given, directory, family) returns _ { not (encode(given, directory) fails _) }
-  claim if encode(given, directory, family) returns bound
-      and encode(given, directory) returns plain {
+pub proof fn binding_keeps_the_form(
+  given: [Preference],
+  encodable: EncodableSchools,
+  family: Reference,
+) {
+  claim if encode(given, encodable) returns _ { not (encode(given, encodable, family) fails _) }
+  claim if encode(given, encodable, family) returns _ { not (encode(given, encodable) fails _) }
+  claim if encode(given, encodable, family) returns bound
+      and encode(given, encodable) returns plain {
     bound.size == plain.size and spelling.is_well_spelled(bound)
   }
 }

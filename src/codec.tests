@@ -1,7 +1,7 @@
 import random
 import ./samples { Pasted, numbered_schools }
 
-fn numbered_list(count: Int) -> Directory { Directory.parse(numbered_schools(count)) }
+fn numbered_list(count: Int) -> EncodableSchools { EncodableSchools.parse(numbered_schools(count)) }
 
 // Returns `size` different schools of the list, in a random order and with random ties.
 fn random_ranking(list: Schools, size: Int, seed: u64) -> List<Preference> {
@@ -17,15 +17,15 @@ type RankingSize = Int where 1 <= it <= 20
 fn family_of(written: Str) -> Reference? { Reference.parse(written) else panic("a reference") }
 
 test "a ranking comes back whole" (count: ListSize, size: RankingSize, seed: u64) {
-  directory = numbered_list(count)
-  given = random_ranking(directory.list, min(size, count), seed)
-  expect decode(encode(given, directory), directory.list) == given
+  encodable = numbered_list(count)
+  given = random_ranking(encodable.list, min(size, count), seed)
+  expect decode(encode(given, encodable), encodable.list) == given
 }
 
 test "names come back as the list spells them" {
-  directory = Directory.parse("Ash\nElm\nOak")
-  text = encode(ranking.parse(["OAK = ash"]), directory)
-  expect ranking.format(decode(text, directory.list)) == "Oak = Ash\n"
+  encodable = EncodableSchools.parse("Ash\nElm\nOak")
+  text = encode(ranking.parse(["OAK = ash"]), encodable)
+  expect ranking.format(decode(text, encodable.list)) == "Oak = Ash\n"
 }
 
 test "a bound code comes back with its own reference, and only in its check is it different" (
@@ -34,16 +34,16 @@ test "a bound code comes back with its own reference, and only in its check is i
   seed: u64,
   number: u32,
 ) {
-  directory = numbered_list(count)
-  given = random_ranking(directory.list, min(size, count), seed)
-  plain = encode(given, directory)
-  bound = encode(given, directory, family_of("ab/{number}"))
+  encodable = numbered_list(count)
+  given = random_ranking(encodable.list, min(size, count), seed)
+  plain = encode(given, encodable)
+  bound = encode(given, encodable, family_of("ab/{number}"))
   expect bound.size == plain.size and bound.starts_with(plain[..plain.size - 4])
-  expect decode(bound, directory.list, family_of(" AB/{number} ")) == given
-  expect decode(bound, directory.list) fails code.FailedCheck {}
-  expect decode(plain, directory.list, family_of("ab/{number}")) fails code.FailedCheck {}
+  expect decode(bound, encodable.list, family_of(" AB/{number} ")) == given
+  expect decode(bound, encodable.list) fails code.FailedCheck {}
+  expect decode(plain, encodable.list, family_of("ab/{number}")) fails code.FailedCheck {}
   for wrong in ["ac/{number}", "ba/{number}", "ab/{number}0", "b/{number}"] {
-    expect decode(bound, directory.list, family_of(wrong)) fails code.FailedCheck {}
+    expect decode(bound, encodable.list, family_of(wrong)) fails code.FailedCheck {}
   }
 }
 
@@ -68,20 +68,20 @@ fn expect_slips_rejected(text: Str, list: Schools, family: Reference?) {
 }
 
 test "any character changed, dropped or added gets a code rejected" {
-  directory = numbered_list(100)
+  encodable = numbered_list(100)
   family = each(none, family_of("2027/0041"))
-  text = encode(random_ranking(directory.list, each(1, 5, 23), 1), directory, family)
-  expect_slips_rejected(text, directory.list, family)
+  text = encode(random_ranking(encodable.list, each(1, 5, 23), 1), encodable, family)
+  expect_slips_rejected(text, encodable.list, family)
 }
 
 fn letter_count(text: Str) -> Int { text.bytes.count(byte => byte.is_letter()) }
 
 // Returns a code that has just `count` letters, and the family that it's bound to.
-fn code_with_letters(count: Int, directory: Directory) -> (Text, Reference?) {
-  given = [Preference { name: directory.list.names[0], is_tied: false }]
+fn code_with_letters(count: Int, encodable: EncodableSchools) -> (Text, Reference?) {
+  given = [Preference { name: encodable.list.names[0], is_tied: false }]
   for number in 0..10_000 {
     family = family_of("{number}")
-    text = encode(given, directory, family)
+    text = encode(given, encodable, family)
     if letter_count(text) == count { return (text, family) }
   }
 
@@ -89,19 +89,19 @@ fn code_with_letters(count: Int, directory: Directory) -> (Text, Reference?) {
 }
 
 test "any slip gets a code rejected, even one that leaves it with no capitals" {
-  directory = numbered_list(5)
-  (text, family) = code_with_letters(each(0, 1, 2), directory)
-  expect_slips_rejected(text, directory.list, family)
+  encodable = numbered_list(5)
+  (text, family) = code_with_letters(each(0, 1, 2), encodable)
+  expect_slips_rejected(text, encodable.list, family)
 }
 
-fn expect_small_letters_read(given: [Preference], directory: Directory, family: Reference?) {
-  small = encode(given, directory, family).lower_ascii()
+fn expect_small_letters_read(given: [Preference], encodable: EncodableSchools, family: Reference?) {
+  small = encode(given, encodable, family).lower_ascii()
   if letter_count(small) == 1 {
-    expect decode(small, directory.list, family) fails spelling.Misspelling(
+    expect decode(small, encodable.list, family) fails spelling.Misspelling(
       :foreign_character(position)
     ) and small.bytes[position - 1].is_letter()
   } else {
-    expect decode(small, directory.list, family) == given
+    expect decode(small, encodable.list, family) == given
   }
 }
 
@@ -110,42 +110,42 @@ test "a code comes back from small letters, unless it has only one letter" (
   size: RankingSize,
   seed: u64,
 ) {
-  directory = numbered_list(count)
-  given = random_ranking(directory.list, min(size, count), seed)
-  expect_small_letters_read(given, directory, none)
-  expect_small_letters_read(given, directory, family_of("{seed}"))
+  encodable = numbered_list(count)
+  given = random_ranking(encodable.list, min(size, count), seed)
+  expect_small_letters_read(given, encodable, none)
+  expect_small_letters_read(given, encodable, family_of("{seed}"))
 }
 
 test "a short code, which often has few letters, comes back from small letters unless it has one" {
-  directory = numbered_list(5)
+  encodable = numbered_list(5)
   given = ranking.parse(["School 0"])
   for number in 0..1000 {
-    expect_small_letters_read(given, directory, family_of("{number}"))
+    expect_small_letters_read(given, encodable, family_of("{number}"))
   }
 }
 
 test "any slip in a code that's typed in small letters gets it rejected" {
-  directory = numbered_list(5)
-  (text, family) = code_with_letters(each(2, 3, 4), directory)
-  expect_slips_rejected(text.lower_ascii(), directory.list, family)
+  encodable = numbered_list(5)
+  (text, family) = code_with_letters(each(2, 3, 4), encodable)
+  expect_slips_rejected(text.lower_ascii(), encodable.list, family)
 }
 
 test "any two characters swapped get a code rejected" {
-  directory = numbered_list(100)
+  encodable = numbered_list(100)
   family = each(none, family_of("2027/0041"))
-  text = encode(random_ranking(directory.list, each(1, 5, 23), 2), directory, family)
+  text = encode(random_ranking(encodable.list, each(1, 5, 23), 2), encodable, family)
   for later in 0..text.size {
     for earlier in 0..later {
       var copied = copy text.bytes
       copied.swap(earlier, later)
-      expect is_rejected(copied, directory.list, family) == (copied != text.bytes)
+      expect is_rejected(copied, encodable.list, family) == (copied != text.bytes)
     }
   }
 }
 
 test "a code from another list is rejected" {
-  directory = numbered_list(20)
-  text = encode(random_ranking(directory.list, 5, 3), directory)
+  encodable = numbered_list(20)
+  text = encode(random_ranking(encodable.list, 5, 3), encodable)
   expect decode(text, numbered_list(each(19, 21)).list) fails code.FailedCheck {}
 }
 
@@ -153,16 +153,16 @@ test "a code with the right check is accepted only if encoding gives it" (
   groups: List<spelling.Group>,
   count: ListSize,
 ) {
-  directory = numbered_list(count)
-  text = code.seal(groups, directory.list.fingerprint)
-  preferences = decode(text, directory.list) catch NotARanking(_) { return }
-  expect encode(preferences, directory) == text
+  encodable = numbered_list(count)
+  text = code.seal(groups, encodable.list.fingerprint)
+  preferences = decode(text, encodable.list) catch NotARanking(_) { return }
+  expect encode(preferences, encodable) == text
 }
 
 test "a ranking that has no code is refused with the reason" {
-  directory = Directory.parse("Ash\nElm\nOak")
-  expect encode(ranking.parse(["Oak", "Yew"]), directory) fails UnknownSchool { name: "Yew" }
-  expect encode(ranking.parse(["Oak", "Elm = oak"]), directory) fails packing.Refusal.repeated(2)
+  encodable = EncodableSchools.parse("Ash\nElm\nOak")
+  expect encode(ranking.parse(["Oak", "Yew"]), encodable) fails UnknownSchool { name: "Yew" }
+  expect encode(ranking.parse(["Oak", "Elm = oak"]), encodable) fails packing.Refusal.repeated(2)
 
   long = numbered_list(100)
   expect encode(random_ranking(long.list, 24, 4), long) fails packing.Refusal.too_long(24, 23)
@@ -179,26 +179,26 @@ test "any spelling of a school is taken for the list's own, and never for anothe
     }
   }
 
-  directory = Directory.parse(listed.map(line => line.text()).join("\n"))
+  encodable = EncodableSchools.parse(listed.map(line => line.text()).join("\n"))
   var given = List<Preference>(), wanted = List<Preference>()
   for (spelled, is_tied) in typed {
     preference = Preference { name: spelled.text(), is_tied: is_tied and given.size > 0 }
     longer = given + [preference]
     line = listed.first_where(line => line.name == spelled.name) else {
-      expect encode(longer, directory) fails UnknownSchool(unknown)
+      expect encode(longer, encodable) fails UnknownSchool(unknown)
         and unknown.name == preference.name
       continue
     }
 
     name = unicode.trim(line.text())
     if wanted.any(chosen => chosen.name == name) {
-      expect encode(longer, directory) fails packing.Refusal(:repeated(school))
-        and directory.list.names[school] == name
+      expect encode(longer, encodable) fails packing.Refusal(:repeated(school))
+        and encodable.list.names[school] == name
       continue
     }
 
     given = longer
     wanted.push(Preference { ..preference, name })
-    expect decode(encode(given, directory), directory.list) == wanted
+    expect decode(encode(given, encodable), encodable.list) == wanted
   }
 }

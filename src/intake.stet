@@ -3,7 +3,7 @@
 import system
 import ./clerk { Problem }
 import ./codec
-import ./directory { Directory }
+import ./encodable { EncodableSchools }
 import ./messages
 import ./ranking
 import ./reference { Reference }
@@ -54,10 +54,10 @@ fn identify(row: Row, counts: Map<Text, Int>, is_bound: Bool) -> Reference? {
 // A reason may quote a cell, so its control characters are escaped as on standard error.
 fn problem_cell(problem: Problem) -> Text { system.unquoted_line(problem.reason).unquoted() }
 
-spec fn cannot_encode(row: Row, rows: [Row], directory: Directory) -> Bool {
+spec fn cannot_encode(row: Row, rows: [Row], encodable: EncodableSchools) -> Bool {
   not is_identified(row, rows)
     or not ranking.are_complete(row.cells)
-    or (clerk.parse(row.cells) returns given and not codec.is_acceptable(given, directory.list))
+    or (clerk.parse(row.cells) returns given and not codec.is_acceptable(given, encodable.list))
 }
 
 // Whether the printed `cells` have the row's own reference, and either no code because it can't
@@ -66,39 +66,39 @@ spec fn is_code_row(
   cells: [Text],
   row: Row,
   rows: [Row],
-  directory: Directory,
+  encodable: EncodableSchools,
   is_bound: Bool,
 ) -> Bool {
   cells.size == 3
     and cells[0] == row.reference
-    and if cannot_encode(row, rows, directory) {
+    and if cannot_encode(row, rows, encodable) {
       cells[1] == ""
     } else {
       clerk.parse(row.cells) returns given
-        and codec.encode(given, directory, family_of(row, is_bound)) returns text
+        and codec.encode(given, encodable, family_of(row, is_bound)) returns text
         and text.size > 0
         and cells[1] == text
         and cells[2] == ""
     }
 }
 
-pub fn encode_all(directory: Directory, rows: [Row], is_bound: Bool) -> Report {
+pub fn encode_all(encodable: EncodableSchools, rows: [Row], is_bound: Bool) -> Report {
   claim result.rows.size == rows.size
   claim every at in 0..rows.size {
-    is_code_row(result.rows[at], rows[at], rows, directory, is_bound)
+    is_code_row(result.rows[at], rows[at], rows, encodable, is_bound)
   }
 
-  claim result.problem_count == rows.count(row => cannot_encode(row, rows, directory))
+  claim result.problem_count == rows.count(row => cannot_encode(row, rows, encodable))
 
   counts = count_keys(rows)
   var printed = List<List<Text>>(), problem_count = 0
   for at, row in rows {
-    invariant problem_count == rows[..at].count(done => cannot_encode(done, rows, directory))
+    invariant problem_count == rows[..at].count(done => cannot_encode(done, rows, encodable))
     invariant printed.size == at and every done in 0..at {
-      is_code_row(printed[done], rows[done], rows, directory, is_bound)
+      is_code_row(printed[done], rows[done], rows, encodable, is_bound)
     }
 
-    printed.push(code_row(row, counts, directory, is_bound) catch problem {
+    printed.push(code_row(row, counts, encodable, is_bound) catch problem {
       problem_count += 1
       [row.reference, "", problem_cell(problem)]
     })
@@ -107,9 +107,14 @@ pub fn encode_all(directory: Directory, rows: [Row], is_bound: Bool) -> Report {
   Report { heading: ["reference", "code", "problem"], rows: printed, problem_count }
 }
 
-fn code_row(row: Row, counts: Map<Text, Int>, directory: Directory, is_bound: Bool) -> List<Text> {
+fn code_row(
+  row: Row,
+  counts: Map<Text, Int>,
+  encodable: EncodableSchools,
+  is_bound: Bool,
+) -> List<Text> {
   family = identify(row, counts, is_bound)
-  [row.reference, clerk.encode(directory, clerk.parse(row.cells), family), ""]
+  [row.reference, clerk.encode(encodable, clerk.parse(row.cells), family), ""]
 }
 
 spec fn cannot_decode(row: Row, rows: [Row], list: Schools, is_bound: Bool) -> Bool {

@@ -9,7 +9,7 @@ import io
 import system
 import ./clerk
 import ./codec
-import ./directory { Directory }
+import ./encodable { EncodableSchools }
 import ./intake { Report }
 import ./messages
 import ./ranking { Preference }
@@ -116,13 +116,13 @@ fn encode(file: cli.File, ranks: [Text], binding: Binding) {
   // It prints just the code for what was read, and no school on the command line is left out of
   // that by being taken for the reference.
   claim if succeeds {
-    any read_list<Directory>(named) returned directory {
+    any read_list<EncodableSchools>(named) returned encodable {
       any read_ranking(written) returned given {
         named.path() == file.path()
           and written == ranks
-          and not (ranks.size > 0 and names_school(binding, directory))
+          and not (ranks.size > 0 and names_school(binding, encodable))
           and read_family(binding) returns family
-          and codec.encode(given, directory, family) returns text
+          and codec.encode(given, encodable, family) returns text
           and io.printed() == text.bytes + "\n"
       }
     }
@@ -134,19 +134,19 @@ fn encode(file: cli.File, ranks: [Text], binding: Binding) {
   claim if fails failure {
     match failure.trouble {
       :refused => read_ranking(ranks) failed _
-        or any read_list<Directory>(named) returned directory {
+        or any read_list<EncodableSchools>(named) returned encodable {
           any read_ranking(written) returned given {
             named.path() == file.path()
               and written == ranks
               and read_family(binding) returns family
-              and codec.encode(given, directory, family) fails _
+              and codec.encode(given, encodable, family) fails _
           }
         }
       :bad_reference => is_malformed(binding)
-        or any read_list<Directory>(named) returned directory {
-          named.path() == file.path() and ranks.size > 0 and names_school(binding, directory)
+        or any read_list<EncodableSchools>(named) returned encodable {
+          named.path() == file.path() and ranks.size > 0 and names_school(binding, encodable)
         }
-      :bad_list => read_list<Directory> failed _
+      :bad_list => read_list<EncodableSchools> failed _
       :bad_input => read_ranking(ranks) failed _
       :lost_output => io.write_stdout failed _
       :rejected | :row_problems | :bad_sheet => false
@@ -154,9 +154,9 @@ fn encode(file: cli.File, ranks: [Text], binding: Binding) {
   }
 
   family = read_family(binding)
-  directory = read_list<Directory>(file)
-  if not ranks.is_empty() { refuse_school_as_reference(binding, directory) }
-  text = clerk.encode(directory, read_ranking(ranks), family) catch clerk.Problem(e) {
+  encodable = read_list<EncodableSchools>(file)
+  if not ranks.is_empty() { refuse_school_as_reference(binding, encodable) }
+  text = clerk.encode(encodable, read_ranking(ranks), family) catch clerk.Problem(e) {
     stop(:refused, e.reason)
   }
 
@@ -202,9 +202,9 @@ fn decode(file: cli.File, words: [cli.AnyText], binding: Binding) {
 fn encode_all(file: cli.File, sheet_file: cli.File, binding: SheetBinding) {
   // It prints the whole report for what was read, even if some rows have problems.
   claim if succeeds or (fails failure and failure.trouble == :row_problems) {
-    any read_list<Directory>(named) returned directory {
+    any read_list<EncodableSchools>(named) returned encodable {
       any read_sheet(named_sheet) returned rows {
-        report = intake.encode_all(directory, rows, binding.bound)
+        report = intake.encode_all(encodable, rows, binding.bound)
         named.path() == file.path()
           and named_sheet.path() == sheet_file.path()
           and io.printed() == sheet.format(report.heading, report.rows)
@@ -217,14 +217,16 @@ fn encode_all(file: cli.File, sheet_file: cli.File, binding: SheetBinding) {
   claim if fails failure {
     match failure.trouble {
       :row_problems => true
-      :bad_list => read_list<Directory> failed _ and io.printed() == ""
+      :bad_list => read_list<EncodableSchools> failed _ and io.printed() == ""
       :bad_sheet => read_sheet failed _ and io.printed() == ""
       :lost_output => io.write_stdout failed _
       :refused | :rejected | :bad_reference | :bad_input => false
     }
   }
 
-  print_report(intake.encode_all(read_list<Directory>(file), read_sheet(sheet_file), binding.bound))
+  print_report(
+    intake.encode_all(read_list<EncodableSchools>(file), read_sheet(sheet_file), binding.bound)
+  )
 }
 
 fn decode_all(file: cli.File, sheet_file: cli.File, binding: SheetBinding) {
@@ -265,8 +267,8 @@ spec fn is_malformed(binding: Binding) -> Bool {
   binding.family is some(written) and Reference.parse(written.text()) is none
 }
 
-spec fn names_school(binding: Binding, directory: Directory) -> Bool {
-  binding.family is some(written) and codec.looks_listed(written.text(), directory.list)
+spec fn names_school(binding: Binding, encodable: EncodableSchools) -> Bool {
+  binding.family is some(written) and codec.looks_listed(written.text(), encodable.list)
 }
 
 fn read_family(binding: Binding) -> Reference? {
@@ -278,12 +280,12 @@ fn read_family(binding: Binding) -> Reference? {
 }
 
 // If the reference after --family is left out, the first choice takes its place.
-fn refuse_school_as_reference(binding: Binding, directory: Directory) {
-  claim fails == names_school(binding, directory)
+fn refuse_school_as_reference(binding: Binding, encodable: EncodableSchools) {
+  claim fails == names_school(binding, encodable)
   claim if fails failure { failure.trouble == :bad_reference }
 
-  if binding.family is some(written) and directory.find(written.text()) is some(at) {
-    stop(:bad_reference, messages.school_as_reference(directory.list.names[at]))
+  if binding.family is some(written) and encodable.find(written.text()) is some(at) {
+    stop(:bad_reference, messages.school_as_reference(encodable.list.names[at]))
   }
 }
 

@@ -1,4 +1,5 @@
-// The list of schools that both offices have.
+// The list of schools that both offices have. Any such list can decode, but only one that is also
+// an `EncodableSchools` can make new codes.
 import crc
 import unicode { name_key }
 import ./code { Fingerprint }

@@ -1,4 +1,4 @@
-part of directory
+part of encodable
 
 // Whether the map has just the looks of the first `done` lines, each with a line that has that
 // look.

@@ -4,10 +4,10 @@ import unicode
 import ./looks { look_key }
 import ./schools { ListError, SchoolList, Schools }
 
-part proofs/directory
+part proofs/encodable
 
 // No two of its schools look alike, so `listings` has each one under its own `look_key`.
-pub type Directory { pub readonly list: Schools, listings: Map<Text, Listing> }
+pub type EncodableSchools { pub readonly list: Schools, listings: Map<Text, Listing> }
   claim every name in @list.names {
     @listings.get(look_key(name)) is some(listing) and listing.name == name
   }
@@ -48,8 +48,8 @@ spec fn is_first_problem(problem: ListError, lines: [Str]) -> Bool {
   }
 }
 
-pub Directory is SchoolList {
-  fn parse(text: Str) -> Directory {
+pub EncodableSchools is SchoolList {
+  fn parse(text: Str) -> EncodableSchools {
     claim succeeds == (Schools.parse(text) returns _ and can_be_told_apart(text.lines()))
     claim if succeeds {
       Schools.parse(text) returns list and identical(list, result.list)
@@ -77,12 +77,12 @@ pub Directory is SchoolList {
       listings[key] = Listing { name, line }
     }
 
-    Directory { list, listings }
+    EncodableSchools { list, listings }
   }
 }
 
 // Returns the position in the list of the school that `name` looks like.
-pub fn Directory.find(self, name: Str) -> Size? {
+pub fn EncodableSchools.find(self, name: Str) -> Size? {
   claim if result is some(at) {
     at < @list.names.size and look_key(@list.names[at]) == look_key(name)
   }

@@ -7,13 +7,13 @@ test "a list is refused at its first line that's invisible or looks like an earl
   for size in 1..=pasted.size {
     text = pasted[..size].map(line => line.text()).join("\n")
     _ = Schools.parse(text) catch problem {
-      expect Directory.parse(text) fails found and found == problem
+      expect EncodableSchools.parse(text) fails found and found == problem
       continue
     }
 
     match first_problem(pasted[..size]) {
-      some(problem) => expect Directory.parse(text) fails found and found == problem
-      none => expect Directory.parse(text).list.names == Schools.parse(text).names
+      some(problem) => expect EncodableSchools.parse(text) fails found and found == problem
+      none => expect EncodableSchools.parse(text).list.names == Schools.parse(text).names
     }
   }
 }
@@ -30,21 +30,24 @@ fn first_problem(lines: [Pasted]) -> ListError? {
   none
 }
 
-expect Directory.parse("Ash\n\n\u{ad} \u{2060}\nA-B\nA\u{2011}B") fails :has_hidden_character(3)
-expect Directory.parse("A-B\nA\u{2011}B\n\u{200b}") fails :listed_twice(1, 2)
-expect Directory.parse("A-B\n\u{200b}\nA\u{2011}B") fails :has_hidden_character(2)
-expect Directory.parse("\u{200b}\n\u{2060}") fails :has_hidden_character(1)
-expect Directory.parse("\u{200c}\n\u{200d}").list.names.size == 2
+expect EncodableSchools.parse(
+  "Ash\n\n\u{ad} \u{2060}\nA-B\nA\u{2011}B"
+) fails :has_hidden_character(3)
+
+expect EncodableSchools.parse("A-B\nA\u{2011}B\n\u{200b}") fails :listed_twice(1, 2)
+expect EncodableSchools.parse("A-B\n\u{200b}\nA\u{2011}B") fails :has_hidden_character(2)
+expect EncodableSchools.parse("\u{200b}\n\u{2060}") fails :has_hidden_character(1)
+expect EncodableSchools.parse("\u{200c}\n\u{200d}").list.names.size == 2
 
 test "the first line that looks like an earlier one is blamed" {
-  expect Directory.parse(
+  expect EncodableSchools.parse(
     "Ash\n\nElm-Park\nOak's\nOAK\u{2019}S\nElm\u{2013}Park"
   ) fails :listed_twice(4, 5)
 }
 
 test "a problem that would stop decoding too is reported first" {
   start = each("Oak Hill\nOak  Hill\n", "\u{200b}\nOak  Hill\n")
-  expect Directory.parse(start + "A=B") fails :has_tie_mark(3)
-  expect Directory.parse(start + "A\tB") fails :has_hidden_character(3)
-  expect Directory.parse(start + "OAK  HILL") fails :listed_twice(2, 3)
+  expect EncodableSchools.parse(start + "A=B") fails :has_tie_mark(3)
+  expect EncodableSchools.parse(start + "A\tB") fails :has_hidden_character(3)
+  expect EncodableSchools.parse(start + "OAK  HILL") fails :listed_twice(2, 3)
 }
