@@ -38,13 +38,13 @@ spec fn can_be_told_apart(lines: [Str]) -> Bool {
 // Lines are counted from 1, and blank ones count.
 spec fn is_first_problem(problem: ListError, lines: [Str]) -> Bool {
   match problem {
-    :has_hidden_character(line) => 1 <= line <= lines.size
+    :nothing_visible(line) => 1 <= line <= lines.size
       and can_be_told_apart(lines[..line - 1])
       and is_invisible(lines[line - 1])
     :listed_twice(first_line, line) => 1 <= first_line < line <= lines.size
       and can_be_told_apart(lines[..line - 1])
       and look_alike(lines[first_line - 1], lines[line - 1])
-    :no_schools | :has_tie_mark(_) => false
+    :no_schools | :has_tie_mark(_) | :has_hidden_character(_) => false
   }
 }
 
@@ -72,7 +72,7 @@ pub EncodableSchools is SchoolList {
       name = unicode.trim(written)
       if name.is_empty() { continue }
       key = look_key(name)
-      if key.is_empty() { fail ListError.has_hidden_character(line) }
+      if key.is_empty() { fail ListError.nothing_visible(line) }
       if listings.get(key) is some(first) { fail ListError.listed_twice(first.line, line) }
       listings[key] = Listing { name, line }
     }

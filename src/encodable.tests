@@ -21,7 +21,7 @@ test "a list is refused at its first line that's invisible or looks like an earl
 fn first_problem(lines: [Pasted]) -> ListError? {
   for at, line in lines {
     if unicode.trim(line.text()).is_empty() { continue }
-    if line.name is :nothing { return :has_hidden_character(at + 1) }
+    if line.name is :nothing { return :nothing_visible(at + 1) }
     if lines[..at].find_where(earlier => earlier.name == line.name) is some(first) {
       return :listed_twice(first + 1, at + 1)
     }
@@ -30,13 +30,11 @@ fn first_problem(lines: [Pasted]) -> ListError? {
   none
 }
 
-expect EncodableSchools.parse(
-  "Ash\n\n\u{ad} \u{2060}\nA-B\nA\u{2011}B"
-) fails :has_hidden_character(3)
+expect EncodableSchools.parse("Ash\n\n\u{ad} \u{2060}\nA-B\nA\u{2011}B") fails :nothing_visible(3)
 
 expect EncodableSchools.parse("A-B\nA\u{2011}B\n\u{200b}") fails :listed_twice(1, 2)
-expect EncodableSchools.parse("A-B\n\u{200b}\nA\u{2011}B") fails :has_hidden_character(2)
-expect EncodableSchools.parse("\u{200b}\n\u{2060}") fails :has_hidden_character(1)
+expect EncodableSchools.parse("A-B\n\u{200b}\nA\u{2011}B") fails :nothing_visible(2)
+expect EncodableSchools.parse("\u{200b}\n\u{2060}") fails :nothing_visible(1)
 expect EncodableSchools.parse("\u{200c}\n\u{200d}").list.names.size == 2
 
 test "the first line that looks like an earlier one is blamed" {

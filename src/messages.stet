@@ -52,7 +52,9 @@ pub fn list_error(problem: schools.ListError) -> Text {
   match problem {
     :no_schools => "it names no school"
     :has_tie_mark(line) => "line {line} has an =, which is kept for marking ties"
-    :has_hidden_character(line) => "line {line} has a tab or another invisible character"
+    // A clerk mends both in the same way, by taking out characters that can't be seen.
+    :has_hidden_character(line) | :nothing_visible(line) =>
+      "line {line} has a tab or another invisible character"
     :listed_twice(first_line, line) => "lines {first_line} and {line} name the same school"
   }
 }

@@ -26,6 +26,7 @@ pub type ListError =
   | has_tie_mark(line: Int)
   | has_hidden_character(line: Int)
   | listed_twice(first_line: Int, line: Int)
+  | nothing_visible(line: Int)  // Only an `EncodableSchools` is refused for this.
 
 // Encoding asks more of a list than decoding does, so each reads the file as its own type.
 pub trait SchoolList { parse(text: Str) -> Self fails ListError }
@@ -83,6 +84,7 @@ spec fn is_first_problem(problem: ListError, lines: [Str]) -> Bool {
     :listed_twice(first_line, line) => 1 <= first_line < line <= lines.size
       and are_usable(lines[..line - 1])
       and name_same_school(lines[first_line - 1], lines[line - 1])
+    :nothing_visible(_) => false
   }
 }
 
