@@ -6,17 +6,13 @@ import ./schools { ListError, SchoolList, Schools }
 
 part proofs/encodable
 
-// No two of its schools look alike, so `listings` has each one under its own `look_key`.
-pub type EncodableSchools { pub readonly list: Schools, listings: Map<Text, Listing> }
-  claim every name in @list.names {
-    @listings.get(look_key(name)) is some(listing) and listing.name == name
+// No two of its schools look alike, so `positions` has each one's position in the list under its
+// own `look_key`.
+pub type EncodableSchools { pub readonly list: Schools, positions: Map<Text, Size> }
+  claim every at in 0..@list.names.size { @positions.get(look_key(@list.names[at])) == at }
+  claim every key, at in @positions {
+    key.size > 0 and at < @list.names.size and key == look_key(@list.names[at])
   }
-
-  claim every key, listing in @listings {
-    key.size > 0 and key == look_key(listing.name) and @list.names.has(listing.name)
-  }
-
-type Listing { name: Text, line: Int }
 
 spec fn look_alike(line: Str, other: Str) -> Bool {
   unicode.trim(line).size > 0
@@ -62,23 +58,32 @@ pub EncodableSchools is SchoolList {
     }
 
     list = Schools.parse(text)
-    var listings = Map<Text, Listing>()
+    var positions = Map<Text, Size>()
     lines = text.lines()
     for index, written in lines {
       invariant can_be_told_apart(lines[..index])
-      invariant locates_looks(listings, lines, index)
+      invariant locates_looks(positions, list.names, lines, index)
 
       line = index + 1
       name = unicode.trim(written)
       if name.is_empty() { continue }
       key = look_key(name)
       if key.is_empty() { fail ListError.nothing_visible(line) }
-      if listings.get(key) is some(first) { fail ListError.listed_twice(first.line, line) }
-      listings[key] = Listing { name, line }
+      if positions.get(key) is some(first) {
+        fail ListError.listed_twice(line_of(list.names[first], lines[..index]), line)
+      }
+
+      positions[key] = list.find(name) else panic("the list has the name on each line")
     }
 
-    EncodableSchools { list, listings }
+    EncodableSchools { list, positions }
   }
+}
+
+fn line_of(name: Str, lines: [Str]) -> Int {
+  at = lines.find_where(line => unicode.trim(line) == name)
+    else panic("the name was read from these")
+  at + 1
 }
 
 // Returns the position in the list of the school that `name` looks like.
@@ -94,6 +99,5 @@ pub fn EncodableSchools.find(self, name: Str) -> Size? {
   // A name that shows nothing is never a school.
   claim if look_key(name).size == 0 { result is none }
 
-  listing = try @listings.get(look_key(name))
-  @list.find(listing.name)
+  @positions.get(look_key(name))
 }

@@ -101,8 +101,7 @@ pub Schools is SchoolList {
       invariant names == entries[..at].map(done => done.name)
       invariant positions.keys() == entries[..at].map(done => done.key)
 
-      key = name_key(entry.name)
-      positions[key] = names.size
+      positions[entry.key] = names.size
       names.push(entry.name)
     }
 
