@@ -376,6 +376,9 @@ fn read_sheet(file: cli.File) -> List<Row> {
 }
 
 fn print(output: Str) {
+  claim if succeeds { io.printed() == output.bytes }
+  claim if fails failure { failure.trouble == :lost_output and io.write_stdout failed _ }
+
   io.write_stdout(output) catch e { stop(:lost_output, "{e}") }
 }
 
