@@ -69,11 +69,10 @@ pub EncodableSchools is SchoolList {
       if name.is_empty() { continue }
       key = look_key(name)
       if key.is_empty() { fail ListError.nothing_visible(line) }
-      if positions.get(key) is some(first) {
+      position = list.find(name) else panic("the list has the name on each line")
+      if positions.put(key, position) is some(first) {
         fail ListError.listed_twice(line_of(list.names[first], lines[..index]), line)
       }
-
-      positions[key] = list.find(name) else panic("the list has the name on each line")
     }
 
     EncodableSchools { list, positions }
